@@ -1,0 +1,49 @@
+// An address in its parts. Nothing can be proved about the Python that splits it, so the parts are
+// joined again here and compared with the original.
+import ./url_parser { Parameter, Parts, UrlParser }
+
+// Python holds a whole batch at once, in far more memory than it takes here.
+const batch_size = 5000
+
+pub type Address { pub readonly text: Text, pub readonly parts: Parts }
+  // Splitting loses nothing, not even a blank or repeated parameter.
+  claim joined(@parts) == @text
+
+// `index` is the address's position in the list that was given.
+pub data InvalidAddress { index: Size, reason: Text }
+
+fn joined(parts: Parts) -> Text {
+  var text = copy parts.base
+  for index, parameter in parts.parameters {
+    text.add(if index == 0 { "?" } else { "&" })
+    text.add(parameter.text)
+  }
+
+  text + parts.fragment
+}
+
+fn Address.checked(take text: Text, take parts: Parts) -> Address {
+  if joined(parts) != text { panic("Python's parts don't add up to the address") }
+  Address { text, parts }
+}
+
+pub fn split_all(texts: [Text]) -> List<Address> {
+  var addresses = List<Address>()
+  for batch in texts.chunks(batch_size) {
+    answers = UrlParser.split(batch)
+    if answers.size != batch.size { panic("Python gives one answer for each address") }
+    for index, answer in take answers {
+      match take answer {
+        :parts(parts) => addresses.push(Address.checked(batch[index], parts))
+        :refused(reason) => fail InvalidAddress { index: addresses.size, reason }
+      }
+    }
+  }
+
+  addresses
+}
+
+// Returns the values that a parameter has here, in order. There are none if it's absent.
+pub fn Address.values_of(self, name: Str) -> List<List<u8>> {
+  @parts.parameters.filter(parameter => parameter.name == name).map(parameter => parameter.value)
+}

@@ -1,0 +1,74 @@
+import sim
+import tasks
+import ./url_parser { Answer }
+
+fn split(text: Str) -> Address { split_all([text])[0] }
+
+fn names(text: Str) -> List<Text> {
+  split(text).parts.parameters.map(parameter => parameter.name)
+}
+
+fn values(text: Str, name: Str) -> List<Text> {
+  split(text).values_of(name).map(value => value.utf8_lossy())
+}
+
+test "an address is split into its site, base, parameters and fragment" {
+  expect split("HTTPS://ann@News.Example:8443/A?id=7#top?x=1").parts == Parts {
+    site: "https://news.example:8443",
+    base: "HTTPS://ann@News.Example:8443/A",
+    parameters: [Parameter { text: "id=7", name: "id", value: ['7'] }],
+    fragment: "#top?x=1",
+  }
+
+  expect split("http://[::1]:80").parts.site == "http://[::1]:80"
+}
+
+test "blank and repeated parameters are preserved" {
+  text = "http://a/?tag=x&blank=&bare&&tag=y&tag=x"
+  expect names(text) == ["tag", "blank", "bare", "", "tag", "tag"]
+  expect values(text, "tag") == ["x", "y", "x"]
+  expect values(text, "blank") == [""] and values(text, "absent") == []
+  expect names("http://a/?") == [""] and names("http://a/") == []
+}
+
+test "escapes are decoded, and bytes that aren't UTF-8 stay apart" {
+  expect names("http://a/?utm%5Fid&ids%5b%5d&é&%c3%a9&%FE&%FF&%25FF")
+    == ["utm_id", "ids[]", "%C3%A9", "%C3%A9", "%FE", "%FF", "%25FF"]
+  expect values("http://a/?q=a+b&q=a%20b&q=a%26b=c;d", "q") == ["a b", "a b", "a&b=c;d"]
+  expect split("http://a/?q=%FE").values_of("q") != split("http://a/?q=%FF").values_of("q")
+}
+
+test "an invalid address is refused, with its position" {
+  bad = each("", "a.example/x", "//a/x", "mailto:a@b", "http://[::1", "http://a:x/", "http://a/\tb")
+  expect split_all(["http://a/", bad]) fails InvalidAddress { index: 1, .. }
+}
+
+test "positions carry on from one batch to the next" {
+  texts = List.filled_by(batch_size + 2, index => "http://a/{index}")
+  expect split_all(texts).map(address => address.text) == texts
+  expect split_all(texts + ["bad"]) fails InvalidAddress { index: 5002, .. }
+}
+
+table Piece | text: Str {
+  question  | "?"
+  ampersand | "&"
+  equals    | "="
+  hash      | "#"
+  percent   | "%"
+  high_byte | "%FF"
+  space     | " "
+  letter    | "a"
+  accent    | "é"
+}
+
+test "any mix of delimiters and escapes is split with nothing lost" (pieces: List<Piece>) {
+  text = "http://a/" + pieces.map(piece => piece.text).join("")
+  expect joined(split(text).parts) == text
+}
+
+test "parts that lose a parameter are never used" {
+  parts = Parts { site: "http://a", base: "http://a/", parameters: [], fragment: "" }
+  UrlParser.split.answer_next([Answer.parts(parts)])
+  sim.allow_panics(1)
+  expect tasks.isolated(() => split("http://a/?blank=").text) fails _
+}
