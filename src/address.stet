@@ -9,6 +9,9 @@ pub type Address { pub readonly text: Text, pub readonly parts: Parts }
   // Splitting loses nothing, not even a blank or repeated parameter.
   claim joined(@parts) == @text
 
+// An address that was collected in the past, and the fingerprint of what it gave.
+pub data Observation { address: Address, fingerprint: Text }
+
 // `index` is the address's position in the list that was given.
 pub data InvalidAddress { index: Size, reason: Text }
 
