@@ -12,6 +12,10 @@ pub type Address { pub readonly text: Text, pub readonly parts: Parts }
 // An address that was collected in the past, and the fingerprint of what it gave.
 pub data Observation { address: Address, fingerprint: Text }
 
+// What's left of an address without its ignored parameters. Addresses with the same identity are
+// *merged*: they're taken for one document.
+pub data Identity { site: Text, base: Text, parameters: List<Text>, fragment: Text }
+
 // `index` is the address's position in the list that was given.
 pub data InvalidAddress { index: Size, reason: Text }
 
@@ -49,4 +53,13 @@ pub fn split_all(texts: [Text]) -> List<Address> {
 // Returns the values that a parameter has here, in order. There are none if it's absent.
 pub fn Address.values_of(self, name: Str) -> List<List<u8>> {
   @parts.parameters.filter(parameter => parameter.name == name).map(parameter => parameter.value)
+}
+
+pub fn Address.identity(self, is_ignored: fn(Str) -> Bool) -> Identity {
+  Identity {
+    site: @parts.site,
+    base: @parts.base,
+    parameters: @parts.parameters.filter(each => not is_ignored(each.name)).map(each => each.text),
+    fragment: @parts.fragment,
+  }
 }

@@ -1,0 +1,42 @@
+import ./samples { address_of, history_of }
+
+// Proposes that http://a ignores these parameters.
+fn ignoring(names: [Text]) -> Proposal {
+  Map.of_pairs([("http://a", Map.of(names, name => (name, List<Pair>())))])
+}
+
+test "a rule may merge addresses with one fingerprint, but not with two" {
+  history =
+    history_of(["http://a/?id=1&s=1,one", "http://a/?id=1&s=2,one", "http://a/?id=2&s=1,two"])
+  expect is_safe(ignoring(["s"]), history)
+  expect not is_safe(ignoring(["id"]), history)
+}
+
+test "rules that are each safe alone may be unsafe together" {
+  history = history_of(["http://a/?x=1,one", "http://a/?y=2,two"])
+  expect is_safe(ignoring(["x"]), history) and is_safe(ignoring(["y"]), history)
+  expect Rules.adopt(history, 1, ignoring(["x", "y"])) is none
+}
+
+test "an address whose document changed can't be merged with another, in any order" {
+  rows: List<Text> = ["http://a/?s=1,old", "http://a/?s=1,new", "http://a/?s=2,old"]
+  start = each(0..3)
+  expect is_safe(ignoring(["s"]), history_of(rows[..2]))
+  expect not is_safe(ignoring(["s"]), history_of(rows[start..] + rows[..start]))
+}
+
+test "a rule leaves other sites alone" {
+  other = each("https://a", "http://a:81", "http://www.a", "http://a.b", "http://a@b")
+  expect identity_under(ignoring(["s"]), address_of("{other}/?s=1")).parameters == ["s=1"]
+  expect identity_under(ignoring(["s"]), address_of("HTTP://A/?s=1")).parameters == []
+}
+
+test "a rule takes out every use of its parameter, and keeps the others in order" {
+  address = address_of("http://a/?s=1&z=&s&y=1&&S=1&%73=2&y=1#s=1")
+  expect identity_under(ignoring(["s"]), address) == Identity {
+    site: "http://a",
+    base: "http://a/",
+    parameters: ["z=", "y=1", "", "S=1", "y=1"],
+    fragment: "#s=1",
+  }
+}
