@@ -17,6 +17,7 @@ pub type Rules {
   pub readonly by_site: Proposal,
 }
   claim never_merges_different_documents(@by_site, @history)
+  claim every_rule_is_supported(@by_site, @history, @required)
 
 // Two observed addresses with different fingerprints never have the same identity.
 pub spec fn never_merges_different_documents(by_site: Proposal, history: [Observation]) -> Bool {
@@ -29,13 +30,61 @@ pub spec fn never_merges_different_documents(by_site: Proposal, history: [Observ
   }
 }
 
+pub spec fn every_rule_is_supported(
+  by_site: Proposal,
+  history: [Observation],
+  required: Int,
+) -> Bool {
+  every site, rules in by_site {
+    every name, pairs in rules {
+      pairs.size >= required
+        and every pair in pairs { supports(by_site, history, pair, site, name) }
+        and share_no_address(history, pairs)
+    }
+  }
+}
+
+// The site gave one document for two addresses that differ in this parameter, and otherwise only in
+// parameters that it also ignores.
+pub spec fn supports(
+  by_site: Proposal,
+  history: [Observation],
+  pair: Pair,
+  site: Str,
+  name: Str,
+) -> Bool {
+  a = history.get(pair.first) else return false
+  b = history.get(pair.second) else return false
+  a.address.parts.site == site
+    and a.fingerprint == b.fingerprint
+    and a.address.values_of(name) != b.address.values_of(name)
+    and identity_under(by_site, a.address) == identity_under(by_site, b.address)
+}
+
+pub spec fn share_no_address(history: [Observation], pairs: [Pair]) -> Bool {
+  every later in 0..pairs.size {
+    every earlier in 0..later {
+      not has_address(history, pairs[earlier], text_at(history, pairs[later].first))
+        and not has_address(history, pairs[earlier], text_at(history, pairs[later].second))
+    }
+  }
+}
+
+pub spec fn has_address(history: [Observation], pair: Pair, text: Str) -> Bool {
+  text_at(history, pair.first) == text or text_at(history, pair.second) == text
+}
+
+pub spec fn text_at(history: [Observation], position: Int) -> Str {
+  if history.get(position) is some(seen) { seen.address.text } else { "" }
+}
+
 // Returns none if the proposal breaks one of the claims on Rules.
 pub fn Rules.adopt(
   take history: List<Observation>,
   required: RequiredPairs,
   take by_site: Proposal,
 ) -> Rules? {
-  if not is_safe(by_site, history) { return none }
+  if not is_safe(by_site, history) or not is_supported(by_site, history, required) { return none }
   Rules { history, required, by_site }
 }
 
@@ -80,6 +129,47 @@ fn is_safe(by_site: Proposal, history: [Observation]) -> Bool {
     if seen.address.text != first.address.text { merged.has_other_address = true }
     if seen.fingerprint != first.fingerprint { merged.has_other_fingerprint = true }
     if merged.has_other_address and merged.has_other_fingerprint { return false }
+  }
+
+  true
+}
+
+fn is_supported(by_site: Proposal, history: [Observation], required: Int) -> Bool {
+  claim if result { every_rule_is_supported(by_site, history, required) }
+
+  by_site.all((site, rules) => rules.all((name, pairs) => {
+    pairs.size >= required and are_supporting(by_site, history, pairs, site, name)
+  }))
+}
+
+fn are_supporting(
+  by_site: Proposal,
+  history: [Observation],
+  pairs: [Pair],
+  site: Str,
+  name: Str,
+) -> Bool {
+  claim if result {
+    every pair in pairs { supports(by_site, history, pair, site, name) }
+  }
+
+  claim if result { share_no_address(history, pairs) }
+
+  var used = Set<Text>()
+  for index, pair in pairs {
+    invariant every done in pairs[..index] { supports(by_site, history, done, site, name) }
+    invariant every done in pairs[..index] {
+      used.has(text_at(history, done.first)) and used.has(text_at(history, done.second))
+    }
+
+    invariant share_no_address(history, pairs[..index])
+
+    a = history.get(pair.first) else return false
+    b = history.get(pair.second) else return false
+    if a.address.parts.site != site or a.fingerprint != b.fingerprint { return false }
+    if a.address.values_of(name) == b.address.values_of(name) { return false }
+    if identity_under(by_site, a.address) != identity_under(by_site, b.address) { return false }
+    if not used.add(a.address.text) or not used.add(b.address.text) { return false }
   }
 
   true

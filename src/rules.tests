@@ -15,7 +15,7 @@ test "a rule may merge addresses with one fingerprint, but not with two" {
 test "rules that are each safe alone may be unsafe together" {
   history = history_of(["http://a/?x=1,one", "http://a/?y=2,two"])
   expect is_safe(ignoring(["x"]), history) and is_safe(ignoring(["y"]), history)
-  expect Rules.adopt(history, 1, ignoring(["x", "y"])) is none
+  expect not is_safe(ignoring(["x", "y"]), history)
 }
 
 test "an address whose document changed can't be merged with another, in any order" {
@@ -39,4 +39,32 @@ test "a rule takes out every use of its parameter, and keeps the others in order
     parameters: ["z=", "y=1", "", "S=1", "y=1"],
     fragment: "#s=1",
   }
+}
+
+// Whether the rule that http://a ignores s is adopted on these pairs of rows.
+fn is_adopted(rows: [Text], pairs: [(Size, Size)], required: RequiredPairs = 1) -> Bool {
+  var by_site = ignoring(["s"])
+  by_site["http://a"]["s"] = pairs.map(((first, second)) => Pair { first, second })
+  Rules.adopt(history_of(rows), required, by_site) is not none
+}
+
+const sessions: List<Text> = ["http://a/?s=1,f", "http://a/?s=2,f", "http://a/?s=,f", "http://a/,f"]
+
+test "a rule needs the required number of pairs, and no counterexample" {
+  expect is_adopted(sessions, [(0, 1), (2, 3)], required: 2)
+  expect not is_adopted(sessions, [(0, 1), (2, 3)], required: 3)
+  expect not is_adopted(sessions + ["http://a/?s=3,other"], [(0, 1), (2, 3)], required: 2)
+}
+
+test "no address counts twice, even if it was observed twice" {
+  expect not is_adopted(sessions, [(0, 1), (1, 2)], required: 2)
+  expect not is_adopted(sessions + sessions, [(0, 1), (4, 5)], required: 2)
+}
+
+test "a pair that doesn't show the parameter to be ignored is no support" {
+  expect not is_adopted(["http://b/?s=1,f", "http://b/?s=2,f"], [(0, 1)])
+  expect not is_adopted(["http://a/?s=1,f", "http://a/other?s=2,f"], [(0, 1)])
+  expect not is_adopted(["http://a/?s=1&t=1,f", "http://a/?s=2&t=2,f"], [(0, 1)])
+  expect not is_adopted(["http://a/?s=a+b,f", "http://a/?s=a%20b,f"], [(0, 1)])
+  expect not is_adopted(sessions, [(0, 4)])
 }
