@@ -1,0 +1,91 @@
+// Applies the rules to a collection list.
+import ./address { Address, Identity, Observation }
+import ./rules { Rules }
+
+pub type Source = list | history
+
+// An address that was taken off the list, and the one that stands for it.
+pub data Removal { address: Text, duplicate_of: Text, found_in: Source }
+
+pub data Pruned { kept: List<Address> = [], removed: List<Removal> = [] }
+
+pub spec fn is_collected(rules: Rules, collected: [Observation], address: Address) -> Bool {
+  any seen in collected { rules.identity(seen.address) == rules.identity(address) }
+}
+
+pub spec fn has_no_duplicates(rules: Rules, collected: [Observation], list: [Address]) -> Bool {
+  every later in 0..list.size {
+    not is_collected(rules, collected, list[later])
+      and every earlier in 0..later { rules.identity(list[earlier]) != rules.identity(list[later]) }
+  }
+}
+
+// Keeps the first address of each document, unless that document is among those `collected`.
+pub fn prune(rules: Rules, collected: [Observation], list: [Address]) -> Pruned {
+  claim has_no_duplicates(rules, collected, result.kept)
+  claim if has_no_duplicates(rules, collected, list) { result.kept == list }
+
+  // No document is lost, and no address is made up.
+  claim every address in list {
+    is_collected(rules, collected, address)
+      or any kept in result.kept { rules.identity(kept) == rules.identity(address) }
+  }
+
+  claim every kept in result.kept { list.has(kept) }
+  claim result.kept.size + result.removed.size == list.size
+
+  in_history = first_positions(rules, collected)
+  var in_list = Map<Identity, Size>(), kept = List<Address>(), removed = List<Removal>()
+  for index, address in list {
+    invariant every identity, at in in_list {
+      at < kept.size and rules.identity(kept[at]) == identity
+    }
+
+    invariant every each in kept { in_list.has(rules.identity(each)) and list.has(each) }
+    invariant has_no_duplicates(rules, collected, kept)
+    invariant if has_no_duplicates(rules, collected, list) { kept == list[..index] }
+    invariant every done in list[..index] {
+      in_history.has(rules.identity(done)) or in_list.has(rules.identity(done))
+    }
+
+    invariant kept.size + removed.size == index
+
+    identity = rules.identity(address)
+    if in_history.get(identity) is some(at) {
+      duplicate_of = collected[at].address.text
+      removed.push(Removal { address: address.text, duplicate_of, found_in: :history })
+    } else if in_list.get(identity) is some(at) {
+      removed.push(Removal { address: address.text, duplicate_of: kept[at].text, found_in: :list })
+    } else {
+      in_list[identity] = kept.size
+      kept.push(address)
+    }
+  }
+
+  Pruned { kept, removed }
+}
+
+pub proof fn pruning_twice_is_pruning_once(
+  rules: Rules,
+  collected: [Observation],
+  list: [Address],
+) {
+  spec once = prune(rules, collected, list).kept
+  claim prune(rules, collected, once).kept == once
+}
+
+// Returns the position of the first observation that has each identity.
+fn first_positions(rules: Rules, collected: [Observation]) -> Map<Identity, Size> {
+  claim every seen in collected { result.has(rules.identity(seen.address)) }
+  claim every identity, at in result {
+    at < collected.size and rules.identity(collected[at].address) == identity
+  }
+
+  var positions = Map<Identity, Size>()
+  for position, seen in collected {
+    identity = rules.identity(seen.address)
+    if not positions.has(identity) { positions[identity] = position }
+  }
+
+  positions
+}

@@ -1,0 +1,43 @@
+import ./address { split_all }
+import ./rules { Pair, Proposal }
+import ./samples { history_of }
+
+// Returns the rule that http://a ignores s.
+fn session_rule() -> Rules {
+  var by_site: Proposal = Map()
+  by_site["http://a"] = Map.of_pairs([("s", [Pair { first: 0, second: 1 }])])
+  Rules.adopt(history_of(["http://a/old?s=1,f", "http://a/old?s=2,f"]), 1, by_site)
+    else panic("the rule is safe and supported")
+}
+
+fn kept_texts(pruned: Pruned) -> List<Text> { pruned.kept.map(address => address.text) }
+
+test "the first address of each document is kept as written, in the list's order" {
+  list = split_all(["http://a/z?s=1&x=", "http://a/b", "http://a/z?x=&s=2", "http://a/b"])
+  pruned = prune(session_rule(), [], list)
+  expect kept_texts(pruned) == ["http://a/z?s=1&x=", "http://a/b"]
+  expect pruned.removed == [
+    Removal { address: "http://a/z?x=&s=2", duplicate_of: "http://a/z?s=1&x=", found_in: :list },
+    Removal { address: "http://a/b", duplicate_of: "http://a/b", found_in: :list },
+  ]
+}
+
+test "a difference that no rule covers keeps both addresses" {
+  tails: List<Text> = [
+    "", "?", "#", "#top", "?x", "?x=", "?x=1", "?x=%31", "?x=1&x=1", "?x=1&y=2", "?y=2&x=1",
+  ]
+  texts = tails.map(tail => "http://a/{tail}") + ["http://A/", "http://b/?s=1", "http://b/?s=2"]
+  expect kept_texts(prune(session_rule(), [], split_all(texts))) == texts
+}
+
+test "a document that was collected is left out only on request" {
+  rule = session_rule()
+  list = split_all(["http://a/old?s=9", "http://a/new?s=9"])
+  expect prune(rule, [], list).kept == list
+
+  pruned = prune(rule, rule.history, list)
+  expect kept_texts(pruned) == ["http://a/new?s=9"]
+  expect pruned.removed == [
+    Removal { address: "http://a/old?s=9", duplicate_of: "http://a/old?s=1", found_in: :history },
+  ]
+}
