@@ -1,0 +1,100 @@
+// Searches each site's history for the parameters that it ignores.
+import ./address { Observation }
+import ./evidence { holders_by_name }
+import ./merging { Merging }
+import ./rules { Pair, Proposal, RequiredPairs, Rules }
+
+// Why a parameter can't be ignored on top of its site's rules.
+pub type Reason = conflict(Pair) | too_few_pairs(Size)
+
+pub data Rejection { site: Text, parameter: Text, reason: Reason }
+
+// Every parameter of every site has a rule or a rejection. Both are sorted by site and parameter.
+pub data Findings { rules: Rules, rejections: List<Rejection> }
+
+type Verdict = adopted(List<Pair>) | rejected(Reason)
+
+// The search of one site. A conflict is final, since ignoring more only merges more. But a
+// parameter with too few pairs is still *open*, and may gain some as others are ignored.
+type Search {
+  required: RequiredPairs,
+  holders: Map<Text, List<Size>>,
+  merging: Merging,
+  verdicts: Map<Text, Verdict>,
+}
+
+pub fn learn(take history: List<Observation>, required: RequiredPairs) -> Findings {
+  claim result.rules.history == old history and result.rules.required == required
+
+  var proposal: Proposal = Map(), rejections = List<Rejection>()
+  for site, members in members_by_site(history) {
+    for parameter, verdict in search_site(history, members, required) {
+      match verdict {
+        :adopted(pairs) => proposal.get_or_insert(site, Map()).set(parameter, pairs)
+        :rejected(reason) => rejections.push(Rejection { site, parameter, reason })
+      }
+    }
+  }
+
+  rules = Rules.adopt(history, required, proposal) else panic("the search proposed a bad rule")
+  Findings { rules, rejections }
+}
+
+// Sorts the observations and leaves out repeats, so that neither can affect the findings.
+fn members_by_site(history: [Observation]) -> Map<Text, List<Size>> {
+  var members = List<Size>.filled_by(history.size, at => at)
+  members.sort_by(at => sort_key(history[at]))
+  members.dedup_by(at => sort_key(history[at]))
+  members.group_by(at => history[at].address.parts.site)
+}
+
+fn sort_key(seen: Observation) -> (Str, Str, Str) {
+  (seen.address.parts.site, seen.address.text, seen.fingerprint)
+}
+
+fn search_site(
+  history: [Observation],
+  members: [Size],
+  required: RequiredPairs,
+) -> Map<Text, Verdict> {
+  holders = holders_by_name(history, members)
+  verdicts = Map.of(holders.keys().sorted(), name => (name, Verdict.rejected(:too_few_pairs(0))))
+  var search = Search { required, holders, merging: Merging.new(history, members), verdicts }
+  while search.adopt_singly() {}
+  search.verdicts
+}
+
+fn Search.open_names(self) -> List<Text> {
+  @verdicts.filter_map((name, verdict) => if verdict is :rejected(:too_few_pairs(_)) {
+    name
+  } else {
+    none
+  })
+}
+
+// Tries each open parameter on top of the rules so far, which the first time means alone. Returns
+// whether it adopted any.
+fn Search.adopt_singly(edit self) -> Bool {
+  var supported = List<(Text, List<Pair>)>()
+  for name in @open_names() {
+    match @merging.trial(name, @holders[name]) {
+      :conflict(pair) => @verdicts[name] = :rejected(:conflict(pair))
+      :safe(pairs) if pairs.size < @required =>
+        @verdicts[name] = :rejected(:too_few_pairs(pairs.size))
+      :safe(pairs) => supported.push((name, pairs))
+    }
+  }
+
+  // Two that are each safe may not be safe together, and then the better supported one wins.
+  supported.sort_by(((_, pairs)) => -pairs.size)
+  for (name, pairs) in supported {
+    conflict = @merging.ignore(name, @holders[name])
+    @verdicts[name] = if conflict is some(pair) {
+      :rejected(:conflict(pair))
+    } else {
+      :adopted(pairs)
+    }
+  }
+
+  not supported.is_empty()
+}

@@ -1,0 +1,75 @@
+import ./samples { history_of }
+
+// Returns the verdicts on the parameters of http://a. Each row is what follows "http://a/".
+fn verdicts(rows: [Text], required: RequiredPairs = 1) -> Text {
+  findings = learn(history_of(rows.map(row => "http://a/{row}")), required)
+  var lines = List<Text>()
+  for _, rules in findings.rules.by_site {
+    for name, pairs in rules { lines.push("{name} ignored on {pairs.size}") }
+  }
+
+  for rejection in findings.rejections {
+    lines.push(match rejection.reason {
+      :conflict(_) => "{rejection.parameter} conflicts"
+      :too_few_pairs(count) => "{rejection.parameter} has only {count}"
+    })
+  }
+
+  lines.join(", ")
+}
+
+test "a tracking tag is ignored and an article's number isn't" {
+  rows: List<Text> = ["?id=1,one", "?id=1&tag=x,one", "?id=2&tag=x,two", "?id=2&tag=y,two"]
+  expect verdicts(rows, required: 2) == "tag ignored on 2, id conflicts"
+  expect verdicts(rows, required: 3) == "id conflicts, tag has only 2"
+  expect verdicts([]) == ""
+}
+
+test "one counterexample outweighs any support" {
+  rows = List.filled_by(50, n => "?s={n},one")
+  expect verdicts(rows) == "s ignored on 25"
+  expect verdicts(rows + ["other?s=1,two", "other?s=2,three"]) == "s conflicts"
+}
+
+test "a blank or repeated parameter is evidence like any other" {
+  expect verdicts([",one", "?print=,two"]) == "print conflicts"
+  expect verdicts(["?tag=x,one", "?tag=x&tag=x,two"]) == "tag conflicts"
+  expect verdicts([",one", "?ref,one"]) == "ref ignored on 1"
+}
+
+test "repeated rows, a respelled value and one odd address don't add up to support" {
+  expect verdicts(["?s=1,f", "?s=2,f", "?s=1,f", "?s=2,f"], required: 2) == "s has only 1"
+  expect verdicts(["?q=a+b,f", "?q=a%20b,f"]) == "q has only 0"
+  expect verdicts(List.filled_by(9, n => "?s={n},f") + ["?s=0&print=1,f"], required: 2)
+    == "s ignored on 4, print has only 1"
+}
+
+test "an address whose document changed is a conflict only if it would be merged" {
+  rows: List<Text> = [",old", ",new", "a?s=1,f", "a?s=2,f"]
+  expect verdicts(rows) == "s ignored on 1"
+  expect verdicts(rows + ["?s=1,{each("old", "new")}"]) == "s conflicts"
+}
+
+test "of two that are unsafe together, the better supported wins, and then the first by name" {
+  rows: List<Text> = ["a?x=1,a", "a?x=2,a", "b?y=1,b", "b?y=2,b", "c?x=1,one", "c?y=1,two"]
+  expect verdicts(rows) == "x ignored on 1, y conflicts"
+  expect verdicts(rows + ["d?y=1,d", "d,d"]) == "y ignored on 2, x conflicts"
+}
+
+test "ignoring a session code uncovers the evidence on other parameters" {
+  expect verdicts(["?id=1&s=1,one", "?id=1&s=2,one", "?id=1&s=3&tag=x,one", "?id=2&s=4,two"])
+    == "s ignored on 1, tag ignored on 1, id conflicts"
+}
+
+test "each site is judged on its own evidence" {
+  rows: List<Text> = [
+    "http://b/?s=1,one", "http://b/?s=2,two", "http://a/?s=1,f", "http://a/?s=2,f",
+    "http://c/?s=3,f",
+  ]
+  findings = learn(history_of(rows), 1)
+  expect findings.rules.by_site.keys() == ["http://a"]
+  expect findings.rejections == [
+    Rejection { site: "http://b", parameter: "s", reason: :conflict(Pair { first: 0, second: 1 }) },
+    Rejection { site: "http://c", parameter: "s", reason: :too_few_pairs(0) },
+  ]
+}
