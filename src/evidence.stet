@@ -46,3 +46,28 @@ pub fn holders_by_name(history: [Observation], members: [Size]) -> Map<Text, Lis
 
   holders
 }
+
+// Returns the supporting pairs that each parameter would have if all those that `is_ignored`
+// accepts were ignored at once. It pays no attention to conflicts.
+pub fn joint_support(
+  history: [Observation],
+  members: [Size],
+  is_ignored: fn(Str) -> Bool,
+) -> Map<Text, List<Pair>> {
+  var support = Map<Text, List<Pair>>()
+  for _, alike in members.group_by(
+    at => (history[at].address.identity(is_ignored), history[at].fingerprint)
+  ) {
+    if alike.size < 2 { continue }
+    for name, holders in holders_by_name(history, alike) {
+      if not is_ignored(name) { continue }
+
+      // Each holder needs one partner at most, and this much of the group has enough of them.
+      others = alike.first_items(2 * holders.size)
+        .filter(at => history[at].address.values_of(name).is_empty())
+      support.get_or_insert(name, []).append(pair_up(history, holders + others, name))
+    }
+  }
+
+  support
+}

@@ -1,6 +1,6 @@
 // Searches each site's history for the parameters that it ignores.
 import ./address { Observation }
-import ./evidence { holders_by_name }
+import ./evidence { holders_by_name, joint_support }
 import ./merging { Merging }
 import ./rules { Pair, Proposal, RequiredPairs, Rules }
 
@@ -17,6 +17,8 @@ type Verdict = adopted(List<Pair>) | rejected(Reason)
 // The search of one site. A conflict is final, since ignoring more only merges more. But a
 // parameter with too few pairs is still *open*, and may gain some as others are ignored.
 type Search {
+  history: [Observation],
+  members: [Size],
   required: RequiredPairs,
   holders: Map<Text, List<Size>>,
   merging: Merging,
@@ -59,8 +61,9 @@ fn search_site(
 ) -> Map<Text, Verdict> {
   holders = holders_by_name(history, members)
   verdicts = Map.of(holders.keys().sorted(), name => (name, Verdict.rejected(:too_few_pairs(0))))
-  var search = Search { required, holders, merging: Merging.new(history, members), verdicts }
-  while search.adopt_singly() {}
+  merging = Merging.new(history, members)
+  var search = Search { history, members, required, holders, merging, verdicts }
+  while search.adopt_singly() or search.adopt_together() {}
   search.verdicts
 }
 
@@ -97,4 +100,44 @@ fn Search.adopt_singly(edit self) -> Bool {
   }
 
   not supported.is_empty()
+}
+
+// Parameters that always change at the same time, as the utm_ tags do, have no pairs one by one. So
+// this tries all the open ones at once, and narrows them down until the rest are both supported and
+// safe. Returns whether it adopted any.
+fn Search.adopt_together(edit self) -> Bool {
+  var names = @open_names().filter(name => @holders[name].size >= @required)
+  while not names.is_empty() {
+    supported = @supported_together(names)
+
+    // Some of their pairs may have depended on the names that fell short.
+    if supported.size < names.size {
+      names = supported.map(((name, _)) => name)
+      continue
+    }
+
+    var attempt = copy @merging
+    names.clear()
+    for (name, _) in supported {
+      if attempt.ignore(name, @holders[name]) is none { names.push(name) }
+    }
+
+    if names.size == supported.size {
+      @merging = attempt
+      for (name, pairs) in supported { @verdicts[name] = :adopted(pairs) }
+      return true
+    }
+  }
+
+  false
+}
+
+// Returns those that have enough pairs when all are ignored, the best supported first.
+fn Search.supported_together(self, names: [Text]) -> List<(Text, List<Pair>)> {
+  tried = Set.of(names)
+  support = joint_support(@history, @members, name => tried.has(name) or @merging.ignored.has(name))
+  var supported = support.into_list()
+  supported.retain(((name, pairs)) => tried.has(name) and pairs.size >= @required)
+  supported.sort_by(((name, pairs)) => (-pairs.size, name[..]))
+  supported
 }

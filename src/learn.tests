@@ -73,3 +73,38 @@ test "each site is judged on its own evidence" {
     Rejection { site: "http://c", parameter: "s", reason: :too_few_pairs(0) },
   ]
 }
+
+const campaigns: List<Text> = [
+  "a,a", "a?medium=1&source=1,a", "b?medium=2&source=2,b", "b?medium=3&source=3,b",
+]
+
+test "parameters that only ever change together are ignored together" {
+  expect verdicts(campaigns, required: 2) == "medium ignored on 2, source ignored on 2"
+  expect verdicts(campaigns, required: 3) == "medium has only 0, source has only 0"
+}
+
+test "a parameter can't ride along on a group's pairs" {
+  rows = campaigns + ["c?medium=1&source=1&page=1,c", "c?medium=2&source=2&page=2,c"]
+  expect verdicts(rows, required: 2) == "medium ignored on 2, source ignored on 2, page has only 1"
+}
+
+test "a group with a counterexample isn't ignored" {
+  rows = campaigns + ["c?medium=1&source=1,one", "c?medium=2&source=2,two"]
+  expect verdicts(rows) == "medium has only 0, source has only 0"
+}
+
+test "an error page under several numbers doesn't spoil a group, or get the number ignored" {
+  rows = campaigns + [
+    "c?id=1&medium=1&source=1,one",
+    "c?id=2&medium=2&source=2,two",
+    "c?id=8&medium=3&source=3,not found",
+    "c?id=9&medium=4&source=4,not found",
+  ]
+  expect verdicts(rows) == "medium ignored on 2, source ignored on 2, id conflicts"
+}
+
+test "a group of any size is found" {
+  size = each(3, 40)
+  rows = List.filled_by(2, visit => "?{List.filled_by(size, n => "tag{n}={visit}").join("&")},f")
+  expect verdicts(rows).count("ignored on 1") == size
+}
