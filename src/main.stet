@@ -1,46 +1,94 @@
-// program [FILE]
+// query-params HISTORY LIST --report FILE [--min-pairs N] [--skip-collected]
 //
-// Reads the named file, or standard input if there's none, and copies it to standard output.
+// Saves the rules and their evidence in FILE, and prints the shorter list.
 import cli
 import io
 import system
+import ./input { InvalidLine }
+import ./learn { Findings }
+import ./prune { Pruned }
+import ./report
+import ./rules { RequiredPairs }
 
-// Reads a file, and writes the result.
-data Options { file: cli.File? }
-
-Options is cli.Cli { file as "FILE" }
-
-// The ways that a run can fail. Each one holds the message for the user.
-type Failure = read_failed(Text) | write_failed(Text)
-
-// This keeps the whole input in memory. If it may be large, use the reader's `each_line` instead.
-fn read_input(file: cli.File?) -> List<u8> {
-  reader = if file is some(named) { io.reader(named.path()) } else { io.stdin() }
-  reader.read_all()
+// Learns which query parameters each site ignores, and prints LIST without its duplicates. HISTORY
+// is CSV with the columns address and fingerprint. LIST has one address on each line.
+data Options {
+  history: cli.File,
+  list: cli.File,
+  report: cli.File,              // save the rules and their evidence here, as JSON
+  min_pairs: RequiredPairs = 3,  // the supporting pairs that a rule needs
+  skip_collected: Bool,          // also leave out the documents that HISTORY already has
 }
 
-// If you add commands that change saved data, have them all save through one function, and check
-// your rules about that data there (`stet doc PROVE-MORE.change`).
-fn run(options: Options) {
-  input = read_input(options.file) catch e { fail Failure.read_failed("{e}") }
-  io.with_stdout(printer => printer(input)) catch e {
-    fail Failure.write_failed("the output is incomplete: {e.text()}")
+Options is cli.Cli {
+  history as "HISTORY", list as "LIST", report as "--report FILE", min_pairs as "--min-pairs N"
+}
+
+// The ways that a run can fail. Each one holds the message for the user.
+type Failure = invalid_input(Text) | cannot_start(Text) | write_failed(Text)
+
+fn read_input<T: Owned>(file: cli.File, parse: fn(Str) -> T fails InvalidLine) -> T {
+  text = io.read_text(file.path()) catch e { fail Failure.cannot_start("{e}") }
+  parse(text) catch e {
+    fail Failure.invalid_input("{file}: line {e.line}: {e.reason}")
   }
+}
+
+fn refuse_to_overwrite(report_file: cli.File, input_file: cli.File) {
+  is_same = io.is_same_file(report_file.path(), input_file.path()) catch e {
+    fail Failure.cannot_start("{e}")
+  }
+
+  if is_same {
+    fail Failure.cannot_start("--report would overwrite {input_file}")
+  }
+}
+
+// The report is saved first, so that no list is printed without the evidence for it.
+fn write_results(report_file: cli.File, findings: Findings, pruned: Pruned) {
+  io.save_or_print(report_file.path(), add => add(report.to_json(findings, pruned.removed)))
+  io.with_stdout(add => {
+    for address in pruned.kept { add("{address.text}\n") }
+  })
+}
+
+fn summary(findings: Findings, pruned: Pruned) -> Text {
+  rule_count = findings.rules.by_site.map((_, rules) => rules.size).sum()
+  listed = (pruned.kept.size + pruned.removed.size).with_noun("address", "addresses")
+  "adopted {rule_count.with_noun("rule", "rules")}, and kept {pruned.kept.size} of {listed}"
+}
+
+fn run(options: Options) -> Text {
+  refuse_to_overwrite(options.report, options.history)
+  refuse_to_overwrite(options.report, options.list)
+  history = read_input(options.history, input.read_history)
+  list = read_input(options.list, input.read_list)
+
+  findings = learn.learn(history, options.min_pairs)
+  collected = if options.skip_collected { findings.rules.history[..] } else { [] }
+  pruned = prune.prune(findings.rules, collected, list)
+
+  write_results(options.report, findings, pruned) catch e {
+    fail Failure.write_failed("the output is incomplete: {e}")
+  }
+
+  summary(findings, pruned)
 }
 
 // Prints the message on standard error, with any control characters escaped, and returns the code.
-fn report_error(exit_code: u8, message: Str) -> u8 {
-  io.report(exit_code, "program: {system.unquoted_line(message)}")
+fn finish(exit_code: u8, message: Str) -> u8 {
+  io.report(exit_code, "query-params: {system.unquoted_line(message)}")
 }
 
 fn main() -> u8 {
-  options = cli.read<Options>("program") catch e { return cli.report(e) }
-  run(options) catch failure {
+  options = cli.read<Options>("query-params") catch e { return cli.report(e) }
+  message = run(options) catch failure {
     return match failure {
-      :read_failed(message) => report_error(2, message)
-      :write_failed(message) => report_error(3, message)
+      :invalid_input(message) => finish(1, message)
+      :cannot_start(message) => finish(2, message)
+      :write_failed(message) => finish(3, message)
     }
   }
 
-  0
+  finish(0, message)
 }

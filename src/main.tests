@@ -1,67 +1,92 @@
-// These tests run the real main on a simulated machine. Add your spec's examples here.
-import server/scenarios { CommandResult, check_concurrent, run_command, start_command }
+// These tests run the real main on a simulated machine.
+import server/scenarios {
+  CommandResult, check_all_or_nothing, read_file, run_command, start_command, write_file,
+}
 
-// Runs a test's commands on a machine that starts with these files.
+const example_history: [u8] = embed "../example/history.csv"
+const example_list: [u8] = embed "../example/list.txt"
+const usual = "history list --report report"
+
 fn with_tool(scene: fn()) {
-  scenarios.run(main, autostart: false, files: [("in", "a\nb\n")], scene)
+  files = [("history", example_history), ("list", example_list)]
+  scenarios.run(main, autostart: false, files: files, scene)
 }
 
-// Commands that may run at the same time on the same files. List every command that writes, and one
-// that reads. The test pauses one command at each of its file operations in turn, and runs the
-// other meanwhile. If two runs never share a file, delete this table and its test.
-table Concurrent | arguments: Str {
-  read           | "in"
+fn failure(exit_code: Int, message: Str) -> CommandResult {
+  CommandResult { exit_code, stderr: "query-params: {message}\n" }
 }
 
-test "two commands at once act as if one ran after the other" (
-  first: Concurrent,
-  second: Concurrent,
-) with scenarios {
-  // `busy` lists the messages with which a command refuses to run beside another on purpose.
-  with_tool(() => check_concurrent(first.arguments, second.arguments, busy: ["it's busy"]))
-}
+const shorter_list = """
+  https://news.example/story?id=4&session=e2
+  https://news.example/story?id=1&session=f5
+  https://blog.example/figs
+  https://senate.example/minutes?session=119
+  https://senate.example/minutes?session=120
 
-// A test like this one suits a command that writes files. It tries a kill, a power loss and a
-// failing disk at each of the command's file operations, and then runs the command again. `reads`
-// are commands that print the state. Without them, it compares the files.
-//
-//   test "whatever fails, the state is the old one or the new one" with scenarios {
-//     with_tool(() => check_all_or_nothing("append in c", reads: ["show c"]))
-//   }
+  """
 
-// The generated input uses only a few words, so that the same word often appears more than once.
-table Word | text: Str {
-  a        | "a"
-  b        | "b"
-  blank    | ""
-}
-
-// Replace this with a model of your spec: work out the answer in a slow and obvious way, and
-// compare the whole output.
-test "matches a simple model" (words: List<Word>, ends_with_newline: Bool) with scenarios {
-  var input = words.map(word => word.text).join("\n")
-  if ends_with_newline { input += "\n" }
-  expected = input  // Compute this from `words`, as the spec describes.
+test "the example's list gets shorter, and stays the same the second time" with scenarios {
   with_tool(() => {
-    expect run_command("", input: input) == CommandResult { stdout: expected }
+    expect run_command(usual) == CommandResult {
+      stdout: shorter_list,
+      stderr: "query-params: adopted 3 rules, and kept 5 of 7 addresses\n",
+    }
+
+    expect read_file("report") is some(saved) and saved.contains(`"parameter": "utm_source"`)
+
+    write_file("list", shorter_list)
+    expect run_command(usual).stdout == shorter_list
   })
 }
 
-// Write one line for each case. Keep long output in a file:
-// `const expected: [u8] = embed "../test/a.out"`.
-test "the spec's examples, and each exit code" with scenarios {
+test "the options ask for more evidence, or leave out what was collected" with scenarios {
   with_tool(() => {
-    expect run_command("in") == CommandResult { stdout: "a\nb\n" }
-    expect run_command("x")
-      == CommandResult { exit_code: 2, stderr: "program: \"x\": no such file or folder\n" }
-    expect run_command("--help").stdout.contains("usage")
+    expect run_command("{usual} --min-pairs 4").stdout.bytes == example_list
+    expect run_command("{usual} --skip-collected").stdout
+      == shorter_list.replace("https://news.example/story?id=1&session=f5\n", "")
   })
 }
 
-// To choose another code, print with `io.write_stdout`.
+test "a mistake in an input stops the run before anything is written" with scenarios {
+  with_tool(() => {
+    write_file("bad", "https://a.example/\nb.example/page\n")
+    reason = "invalid address: it needs a scheme and a host, as in https://example.org/"
+    expect run_command("history bad --report report") == failure(1, "bad: line 2: {reason}")
+    expect run_command("bad list --report report")
+      == failure(1, "bad: line 1: the header has no column named address")
+    expect read_file("report") is none
+  })
+}
+
+test "a wrong command line is refused" with scenarios {
+  with_tool(() => {
+    expect run_command("x list --report report") == failure(2, `"x": no such file or folder`)
+    expect run_command("history list --report ./list")
+      == failure(2, "--report would overwrite list")
+    expect run_command("history list --report history")
+      == failure(2, "--report would overwrite history")
+    expect run_command("{usual} --min-pairs 0").exit_code == 2
+    expect run_command("history list").exit_code == 2
+  })
+}
+
+test "no list is printed if the report can't be saved" with scenarios {
+  with_tool(() => {
+    outcome = run_command("history list --report missing/report")
+    expect outcome.exit_code == 3 and outcome.stdout == ""
+  })
+}
+
+test "whatever fails, the report is the old one or the new one" with scenarios {
+  with_tool(() => {
+    write_file("report", "old")
+    check_all_or_nothing(usual)
+  })
+}
+
 test "a reader that goes away ends the tool with 141" with scenarios {
   with_tool(() => {
-    process = start_command("in")
+    process = start_command(usual)
     process.close_output()
     expect process.wait_for_exit(1m) == 141
   })
