@@ -55,7 +55,8 @@ fn write_results(report_file: cli.File, findings: Findings, pruned: Pruned) {
 fn summary(findings: Findings, pruned: Pruned) -> Text {
   rule_count = findings.rules.by_site.map((_, rules) => rules.size).sum()
   listed = (pruned.kept.size + pruned.removed.size).with_noun("address", "addresses")
-  "adopted {rule_count.with_noun("rule", "rules")}, and kept {pruned.kept.size} of {listed}"
+  kept = pruned.kept.size.with_commas()
+  "adopted {rule_count.with_noun("rule", "rules")}, and kept {kept} of {listed}"
 }
 
 fn run(options: Options) -> Text {

@@ -1,18 +1,21 @@
 """The Python side of url_parser.stet."""
+import re
 from urllib.parse import parse_qsl, quote, urlsplit
 
 from stet import Answer, Parameter, Parts
 
 # Carries bytes that aren't UTF-8 through decoding. By default, %FE and %FF would become the same.
 KEEP_BYTES = "surrogateescape"
+CONTROL_CHARACTER = re.compile(r"[\x00-\x1f]")
 
 
 def site_of(url):
-    if not url.scheme or not url.hostname:
+    host, port = url.hostname, url.port
+    if not url.scheme or not host:
         raise ValueError("it needs a scheme and a host, as in https://example.org/")
-    host = f"[{url.hostname}]" if ":" in url.hostname else url.hostname
-    port = "" if url.port is None else f":{url.port}"
-    return f"{url.scheme}://{host}{port}"
+    if ":" in host:
+        host = f"[{host}]"
+    return f"{url.scheme}://{host}" if port is None else f"{url.scheme}://{host}:{port}"
 
 
 def parameters_of(query):
@@ -28,7 +31,7 @@ def parameters_of(query):
 
 def parts_of(address):
     # urlsplit would silently delete some of these, and so make different addresses the same.
-    if any(character < " " for character in address):
+    if CONTROL_CHARACTER.search(address):
         raise ValueError("it has a control character")
     url = urlsplit(address)
 

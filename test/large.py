@@ -1,0 +1,52 @@
+#!/usr/bin/env python3
+"""Runs the built program, $PROGRAM, on a large corpus whose right answer is known.
+
+It has the shapes that would make a search through pairs or subsets take hours. Pass a number of
+articles to try another size.
+"""
+import json
+import os
+import subprocess
+import sys
+
+articles = int(sys.argv[1]) if len(sys.argv) > 1 else 20_000
+tags = [f"tag{n:02}" for n in range(30)]
+
+
+def history():
+    for n in range(articles):
+        # One page with every article, and a new session for each visit.
+        yield f"https://news.example/index.php?id={n}&session=a{n}", f"article {n}"
+        yield f"https://news.example/index.php?id={n}&session=b{n}", f"article {n}"
+        # One document under very many addresses, and as many parameters that are seen just once.
+        yield f"https://home.example/?session={n}", "home"
+        yield f"https://home.example/?session={n}&{n}", "home"
+        # Very many sites.
+        yield f"https://site{n}.example/?page=1", "first"
+    # Many tags that only change together.
+    for n in range(articles // 20):
+        yield f"https://blog.example/{n // 2}?" + "&".join(f"{tag}={n}" for tag in tags), f"post {n // 2}"
+
+
+def run(addresses):
+    with open("list.txt", "w") as file:
+        file.writelines(f"{address}\n" for address in addresses)
+    command = [os.environ["PROGRAM"], "history.csv", "list.txt", "--report", "report.json"]
+    return subprocess.run(command, check=True, stdout=subprocess.PIPE, text=True).stdout.splitlines()
+
+
+with open("history.csv", "w") as file:
+    file.write("address,fingerprint\n")
+    file.writelines(f"{address},{fingerprint}\n" for address, fingerprint in history())
+
+firsts = [f"https://news.example/index.php?session=c&id={n}" for n in range(articles)]
+repeats = [f"https://news.example/index.php?id={n}&session=d" for n in range(articles)]
+others = [f"https://site0.example/?session={n}" for n in range(articles)]
+assert run(firsts + repeats + others) == firsts + others
+
+with open("report.json") as file:
+    rules = [(rule["site"], rule["parameter"]) for rule in json.load(file)["rules"]]
+assert rules == [("https://blog.example", tag) for tag in tags] + [
+    ("https://home.example", "session"),
+    ("https://news.example", "session"),
+], rules
