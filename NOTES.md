@@ -19,3 +19,22 @@
    in nothing but parameters that their site ignores.
 6. The shorter list holds only addresses that I wrote, as I wrote them, with their blank and repeated
    parameters.
+
+## Other rules that a user would notice
+- If two parameters are each safe to ignore but not both, the one with more pairs wins, and then the
+  first by name. The order of the history's rows, and repeated rows, make no difference to the rules.
+- A parameter that was learned as part of a group is also ignored where it appears without the others.
+- An address that was observed with two fingerprints conflicts with any address that a rule would merge
+  it with. By itself, it blocks no rule.
+- Only whole query parameters, between `&`s, are ever ignored. Addresses stay apart if they differ in
+  their path, fragment, letter case, escapes or the order of their other parameters.
+- A rule covers every use of its parameter, blank or repeated, however its name is escaped. Names are
+  case-sensitive, and the report shows them percent-encoded. An empty piece, as in `?a&&b`, is named "".
+- Two spellings of one value, such as `a+b` and `a%20b`, or `x` and `x=`, aren't a supporting pair.
+- A rule's count of pairs is the one on which it was adopted. A rejection's is what the parameter would
+  have on top of the site's rules, so a group that failed shows as parameters with too few pairs.
+- Fingerprints are compared exactly, and can't be blank. Spaces around an address or a fingerprint,
+  blank lines and other columns of the history are passed over.
+- An address needs a scheme and a host, and can't have a control character. The first invalid line
+  stops the run, with nothing written.
+- The report replaces its file all at once, before the list is printed. It can't be one of the inputs.
