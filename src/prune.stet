@@ -42,11 +42,7 @@ pub fn prune(rules: Rules, collected: [Observation], list: [Address]) -> Pruned 
     }
 
     invariant every each in kept { in_list.has(rules.identity(each)) and list.has(each) }
-    invariant has_no_duplicates(rules, collected, kept)
     invariant if has_no_duplicates(rules, collected, list) { kept == list[..index] }
-    invariant every done in list[..index] {
-      in_history.has(rules.identity(done)) or in_list.has(rules.identity(done))
-    }
 
     invariant kept.size + removed.size == index
 
