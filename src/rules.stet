@@ -88,7 +88,12 @@ pub fn Rules.adopt(
   Rules { history, required, by_site }
 }
 
-pub fn Rules.identity(self, address: Address) -> Identity { identity_under(@by_site, address) }
+pub fn Rules.identity(self, address: Address) -> Identity {
+  // A list is pruned by the very identities that were checked against the history.
+  claim result == identity_under(@by_site, address)
+
+  identity_under(@by_site, address)
+}
 
 fn identity_under(by_site: Proposal, address: Address) -> Identity {
   // All that's left out is the parameters for which the address's own site has a rule.
