@@ -35,6 +35,8 @@
   have on top of the site's rules, so a group that failed shows as parameters with too few pairs.
 - Fingerprints are compared exactly, and can't be blank. Spaces around an address or a fingerprint,
   blank lines and other columns of the history are passed over.
-- An address needs a scheme and a host, and can't have a control character. The first invalid line
-  stops the run, with nothing written.
+- A site is the same whatever the case of its ASCII letters, the user name or the zeros before its
+  port. Other letters, and all that follows a `%` in the host, have to be written alike.
+- An address needs a scheme and a host, and can't have a control character, or brackets around only
+  part of its host. The first invalid line stops the run, with nothing written.
 - The report replaces its file all at once, before the list is printed. It can't be one of the inputs.

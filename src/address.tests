@@ -23,6 +23,26 @@ test "an address is split into its site, base, parameters and fragment" {
   expect split("http://[::1]:80").parts.site == "http://[::1]:80"
 }
 
+fn site(text: Str) -> Text { split(text).parts.site }
+
+test site {
+  "http://a:0080/x:1"          => "http://a:80"
+  "http://a:/"                 => "http://a"
+  "http://a:0"                 => "http://a:0"
+  "http://b:1@c@A/@d"          => "http://a"
+  "http://a?@b"                => "http://a"
+  "http://a#@b"                => "http://a"
+  "http://[FE80::1%25Eth0]:1/" => "http://[fe80::1%25Eth0]:1"
+}
+
+test "hosts that urllib.parse gives one name are still different sites" {
+  expect site("http://[v1.example]/") == "http://[v1.example]"
+  expect site("http://ΟΔΟΣ-1.Example/") == "http://ΟΔΟΣ-1.example"
+
+  bad = each("shop[::1]", "[::1].example", "[::1]x:80", "[::1]@[a", "[::1]@a]")
+  expect split_all(["http://{bad}/"]) fails InvalidAddress { index: 0, .. }
+}
+
 test "blank and repeated parameters are preserved" {
   text = "http://a/?tag=x&blank=&bare&&tag=y&tag=x"
   expect names(text) == ["tag", "blank", "bare", "", "tag", "tag"]

@@ -7,14 +7,21 @@ from stet import Answer, Parameter, Parts
 # Carries bytes that aren't UTF-8 through decoding. By default, %FE and %FF would become the same.
 KEEP_BYTES = "surrogateescape"
 CONTROL_CHARACTER = re.compile(r"[\x00-\x1f]")
+HOST_AND_PORT = re.compile(r"(?P<host>\[[^\[\]]+\]|[^\[\]:]+)(:[0-9]*)?")
 
 
 def site_of(url):
-    host, port = url.hostname, url.port
-    if not url.scheme or not host:
+    port = url.port
+    if not url.scheme or not url.hostname:
         raise ValueError("it needs a scheme and a host, as in https://example.org/")
-    if ":" in host:
-        host = f"[{host}]"
+
+    # url.hostname gives different hosts one name. It drops brackets and whatever is around them,
+    # and its lower case can be another domain's, as when it makes a capital sigma a final one.
+    written = HOST_AND_PORT.fullmatch(url.netloc.rpartition("@")[2])
+    if not written:
+        raise ValueError("brackets have to enclose its whole host")
+    name, percent, zone = written["host"].partition("%")
+    host = name.encode().lower().decode() + percent + zone
     return f"{url.scheme}://{host}" if port is None else f"{url.scheme}://{host}:{port}"
 
 

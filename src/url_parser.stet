@@ -8,7 +8,7 @@ pub data Parameter {
 }
 
 pub data Parts {
-  site: Text,  // the scheme, host and port, in lower case
+  site: Text,  // the scheme, host and port, with ASCII letters in lower case
   base: Text,  // all that comes before the query, as it was written
   parameters: List<Parameter>,
   fragment: Text,  // with its "#", or empty if there's none
