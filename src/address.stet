@@ -1,5 +1,6 @@
 // An address in its parts. Nothing can be proved about the Python that splits it, so the parts are
-// joined again here and compared with the original.
+// checked against the text before anything uses them.
+import ./syntax { are_parts_of, check_parts }
 import ./url_parser { Parameter, Parts, UrlParser }
 
 // Python holds a whole batch at once, in far more memory than it takes here.
@@ -8,6 +9,8 @@ const batch_size = 5000
 pub type Address { pub readonly text: Text, pub readonly parts: Parts }
   // Splitting loses nothing, not even a blank or repeated parameter.
   claim joined(@parts) == @text
+  // Each part is what the text says, down to each parameter's name and value.
+  claim are_parts_of(@text, @parts)
 
 // An address that was collected in the past, and the fingerprint of what it gave.
 pub data Observation { address: Address, fingerprint: Text }
@@ -31,6 +34,7 @@ fn joined(parts: Parts) -> Text {
 
 fn Address.checked(take text: Text, take parts: Parts) -> Address {
   if joined(parts) != text { panic("Python's parts don't add up to the address") }
+  if not check_parts(text, parts) { panic("Python's parts aren't what the address says") }
   Address { text, parts }
 }
 

@@ -79,6 +79,13 @@ table Piece | text: Str {
   space     | " "
   letter    | "a"
   accent    | "é"
+  plus      | "+"
+  digit     | "2"
+  half      | "%C3"
+  bracket   | "["
+  tilde     | "~"
+  slash     | "/"
+  semicolon | ";"
 }
 
 test "any mix of delimiters and escapes is split with nothing lost" (pieces: List<Piece>) {
@@ -91,4 +98,36 @@ test "parts that lose a parameter are never used" {
   UrlParser.split.answer_next([Answer.parts(parts)])
   sim.allow_panics(1)
   expect tasks.isolated(() => split("http://a/?blank=").text) fails _
+}
+
+fn parameter(text: Str, name: Str, value: Str) -> Parameter {
+  Parameter { text, name, value: value.bytes }
+}
+
+fn with_parameters(
+  parameters: [Parameter],
+  base: Str = "http://a/",
+  fragment: Str = "#f",
+) -> Parts {
+  Parts { site: "http://a", base, parameters, fragment }
+}
+
+test "parts that join up but aren't what the text says are never used" {
+  text = "http://a/?id=1&s=%32#f"
+  id = parameter("id=1", "id", "1")
+  session = parameter("s=%32", "s", "2")
+  expect split(text).parts == with_parameters([id, session])
+
+  wrong = each(
+    with_parameters([parameter("id=1", "s", "1"), session]),
+    with_parameters([id, parameter("s=%32", "s", "%32")]),
+    with_parameters([parameter("id=1&s=%32", "id", "1&s=2")]),
+    with_parameters([id, parameter("s=%32#f", "s", "2#f")], fragment: ""),
+    with_parameters([id], fragment: "&s=%32#f"),
+    with_parameters([], base: "http://a/?id=1&s=%32"),
+  )
+  expect joined(wrong) == text
+  UrlParser.split.answer_next([Answer.parts(wrong)])
+  sim.allow_panics(1)
+  expect tasks.isolated(() => split(text).text) fails _
 }
