@@ -93,6 +93,39 @@ test "any mix of delimiters and escapes is split with nothing lost" (pieces: Lis
   expect joined(split(text).parts) == text
 }
 
+table HostPiece | text: Str {
+  letter        | "a"
+  capital       | "B"
+  sigma         | "Σ"
+  zero          | "0"
+  eight         | "8"
+  colon         | ":"
+  at            | "@"
+  open          | "["
+  close         | "]"
+  ipv6          | "[::A]"
+  future        | "[v1.A]"
+  percent       | "%"
+  backslash     | "\\"
+  space         | " "
+  slash         | "/"
+  question      | "?"
+  hash          | "#"
+}
+
+// A disagreement between Python and the check would be a panic.
+test "any mix of hosts, ports and delimiters is refused or passes the check" (
+  pieces: List<HostPiece>,
+) {
+  for start in 0..pieces.size {
+    for size in 1..=6 {
+      text = "Http://" + pieces[start..].first_items(size).map(piece => piece.text).join("")
+      addresses = split_all([text]) catch _ { continue }
+      expect check_parts(text, addresses[0].parts)
+    }
+  }
+}
+
 test "parts that lose a parameter are never used" {
   parts = Parts { site: "http://a", base: "http://a/", parameters: [], fragment: "" }
   UrlParser.split.answer_next([Answer.parts(parts)])
@@ -119,6 +152,7 @@ test "parts that join up but aren't what the text says are never used" {
   expect split(text).parts == with_parameters([id, session])
 
   wrong = each(
+    Parts { ..with_parameters([id, session]), site: "http://b" },
     with_parameters([parameter("id=1", "s", "1"), session]),
     with_parameters([id, parameter("s=%32", "s", "%32")]),
     with_parameters([parameter("id=1&s=%32", "id", "1&s=2")]),

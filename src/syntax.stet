@@ -11,6 +11,40 @@ pub spec fn fragment_in(address: [u8]) -> [u8] { address[address.find_or_end('#'
 
 pub spec fn base_in(address: [u8]) -> [u8] { address.cut('#').0.cut('?').0 }
 
+// What's between "://" and the path.
+pub spec fn authority_in(address: [u8]) -> [u8] {
+  after_colon = base_in(address).cut(':').1 else return []
+  after_slashes = after_colon.strip_prefix("//") else return []
+  after_slashes.cut('/').0
+}
+
+pub spec fn host_and_port_in(address: [u8]) -> [u8] {
+  authority = authority_in(address)
+  if authority.find_last('@') is some(at) { authority[at + 1..] } else { authority }
+}
+
+// A colon between brackets belongs to the host.
+pub spec fn host_in(address: [u8]) -> [u8] {
+  written = host_and_port_in(address)
+  if written.find(']') is some(at) { written[..at + 1] } else { written.cut(':').0 }
+}
+
+pub spec fn port_in(address: [u8]) -> Int? {
+  after_host = host_and_port_in(address)[host_in(address).size..]
+  if after_host.strip_prefix(":") is some(digits) { digits.parse_digits(10) } else { none }
+}
+
+// What follows a "%" keeps its case, since in an IPv6 address it names a network interface.
+pub spec fn site_in(address: [u8]) -> [u8] {
+  host = host_in(address)
+  zone = host.find_or_end('%')
+  address.cut(':').0.lower_ascii()
+    + "://"
+    + host[..zone].lower_ascii()
+    + host[zone..]
+    + if port_in(address) is some(port) { ":" + signed_decimal(port) } else { [] }
+}
+
 // Every stretch of the query between ampersands, even an empty one.
 pub spec fn pieces_in(address: [u8]) -> List<List<u8>> {
   if address.cut('#').0.cut('?').1 is some(query) { query.parts('&') } else { [] }
@@ -38,7 +72,8 @@ pub spec fn is_parameter_in(piece: [u8], parameter: Parameter) -> Bool {
 }
 
 pub spec fn are_parts_of(address: [u8], parts: Parts) -> Bool {
-  parts.base == base_in(address)
+  parts.site == site_in(address)
+    and parts.base == base_in(address)
     and parts.fragment == fragment_in(address)
     and parts.parameters.size == pieces_in(address).size
     and every at, parameter in parts.parameters {
@@ -52,10 +87,38 @@ pub fn check_parts(address: Str, parts: Parts) -> Bool {
   before_fragment = address.cut('#').0
   (base, query) = before_fragment.cut('?')
   pieces = if query is some(written) { written.split('&').list() } else { [] }
-  parts.base == base
+  parts.site.bytes == site_of(address)
+    and parts.base == base
     and parts.fragment.bytes == address.bytes[before_fragment.size..]
     and parts.parameters.size == pieces.size
     and every at, parameter in parts.parameters { check_parameter(pieces[at], parameter) }
+}
+
+fn site_of(address: [u8]) -> List<u8> {
+  claim result == site_in(address)
+
+  written = host_and_port_of(address)
+  host = if written.find(']') is some(at) { written[..at + 1] } else { written.cut(':').0 }
+  zone = host.find_or_end('%')
+  var site = address.cut(':').0.lower_ascii()
+  site.extend("://")
+  site.extend(host[..zone].lower_ascii())
+  site.extend(host[zone..])
+  if written[host.size..].strip_prefix(":") is some(digits)
+      and digits.parse_digits(10) is some(port) {
+    site.extend(":{port}")
+  }
+
+  site
+}
+
+fn host_and_port_of(address: [u8]) -> [u8] {
+  claim result == host_and_port_in(address)
+
+  after_colon = address.cut('#').0.cut('?').0.cut(':').1 else return []
+  after_slashes = after_colon.strip_prefix("//") else return []
+  authority = after_slashes.cut('/').0
+  authority.cut_last('@').1 else authority
 }
 
 fn check_parameter(piece: Str, parameter: Parameter) -> Bool {
@@ -66,4 +129,44 @@ fn check_parameter(piece: Str, parameter: Parameter) -> Bool {
     and parameter.name
       == name.percent_decode_lenient(plus_is_space: true).percent_encode(plain_in_name)
     and parameter.value == (value else []).percent_decode_lenient(plus_is_space: true)
+}
+
+// No path, query or fragment can move an address to another site, whatever it has in it.
+pub proof fn site_ends_at_the_path(scheme: [u8], authority: [u8], rest: [u8]) {
+  require is_start_of_address(scheme, authority, rest)
+  claim site_in(scheme + "://" + authority + rest) == site_in(scheme + "://" + authority)
+
+  finds_scheme_and_authority(scheme + "://" + authority + rest, scheme, authority, rest)
+  finds_scheme_and_authority(scheme + "://" + authority, scheme, authority, [])
+}
+
+pub spec fn is_start_of_address(scheme: [u8], authority: [u8], rest: [u8]) -> Bool {
+  not (scheme.has(':') or scheme.has('?') or scheme.has('#'))
+    and not (authority.has('/') or authority.has('?') or authority.has('#'))
+    and (rest.size == 0 or rest[0] is '/' | '?' | '#')
+}
+
+proof fn finds_scheme_and_authority(address: [u8], scheme: [u8], authority: [u8], rest: [u8]) {
+  require is_start_of_address(scheme, authority, rest)
+  require address == scheme + "://" + authority + rest
+  claim address.cut(':').0 == scheme and authority_in(address) == authority
+
+  spec start = scheme + "://" + authority
+  spec path = rest.cut('#').0.cut('?').0
+  cut_passes_over(start, '#', rest)
+  cut_passes_over(start, '?', rest.cut('#').0)
+  prove base_in(address) == scheme + [':'] + ("//" + authority + path)
+  cut_join(scheme, ':', "//" + authority + path)
+  prove address == scheme + [':'] + ("//" + authority + rest)
+  cut_join(scheme, ':', "//" + authority + rest)
+  prove path.cut('/').0.size == 0
+  cut_passes_over(authority, '/', path)
+  prove ("//" + authority + path).strip_prefix("//") == some(authority + path)
+}
+
+proof fn cut_passes_over(start: [u8], separator: u8, rest: [u8]) {
+  require not start.has(separator)
+  claim (start + rest).cut(separator).0 == start + rest.cut(separator).0
+
+  prove (start + rest).find_or_end(separator) == start.size + rest.find_or_end(separator)
 }
