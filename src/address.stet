@@ -1,6 +1,6 @@
 // An address in its parts. Nothing can be proved about the Python that splits it, so the parts are
 // checked against the text before anything uses them.
-import ./syntax { are_parts_of, check_parts }
+import ./syntax { are_parts_of, check_parts, checked_values_match, pieces_in, values_in }
 import ./url_parser { Parameter, Parts, UrlParser }
 
 // Python holds a whole batch at once, in far more memory than it takes here.
@@ -56,6 +56,9 @@ pub fn split_all(texts: [Text]) -> List<Address> {
 
 // Returns the values that a parameter has here, in order. There are none if it's absent.
 pub fn Address.values_of(self, name: Str) -> List<List<u8>> {
+  claim result == values_in(@text, name)
+
+  proof checked_values_match(pieces_in(@text), @parts.parameters, name)
   @parts.parameters.filter(parameter => parameter.name == name).map(parameter => parameter.value)
 }
 

@@ -1,6 +1,7 @@
 // The adopted rules. A search proposes them, and they're checked here against the whole history, so
 // the search needs no proof.
 import ./address { Address, Identity, Observation }
+import ./syntax { parts_settle_the_address, pieces_in, site_in, values_in }
 
 pub type RequiredPairs = Int where it >= 1
 
@@ -55,9 +56,10 @@ pub spec fn supports(
 ) -> Bool {
   a = history.get(pair.first) else return false
   b = history.get(pair.second) else return false
-  a.address.parts.site == site
+  site_in(a.address.text) == site
+    and site_in(b.address.text) == site
     and a.fingerprint == b.fingerprint
-    and a.address.values_of(name) != b.address.values_of(name)
+    and values_in(a.address.text, name) != values_in(b.address.text, name)
     and identity_under(by_site, a.address) == identity_under(by_site, b.address)
 }
 
@@ -93,6 +95,17 @@ pub fn Rules.identity(self, address: Address) -> Identity {
   claim result == identity_under(@by_site, address)
 
   identity_under(@by_site, address)
+}
+
+// What was learned elsewhere never costs a site an address: on one with no rules of its own, only
+// the very same text merges.
+pub proof fn sites_without_rules_are_left_alone(rules: Rules, a: Address, b: Address) {
+  require every site, _ in rules.by_site { site != site_in(a.text) }
+  claim if rules.identity(a) == rules.identity(b) { a.text == b.text } by {
+    prove pieces_in(a.text) == rules.identity(a).parameters
+    prove pieces_in(b.text) == rules.identity(b).parameters
+    parts_settle_the_address(a.text, b.text)
+  }
 }
 
 fn identity_under(by_site: Proposal, address: Address) -> Identity {

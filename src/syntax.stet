@@ -60,6 +60,11 @@ pub spec fn value_in(piece: [u8]) -> [u8] {
   if piece.cut('=').1 is some(value) { decoded(value) } else { [] }
 }
 
+// The values that an address gives a parameter, in order. There are none if it's absent.
+pub spec fn values_in(address: [u8], name: [u8]) -> List<List<u8>> {
+  pieces_in(address).filter(piece => name_in(piece) == name).map(piece => value_in(piece))
+}
+
 // A rule is for one parameter: two pieces have one name exactly when their names decode alike.
 pub proof fn names_differ_unless_they_decode_alike(a: [u8], b: [u8]) {
   claim (name_in(a) == name_in(b)) == (decoded(a.cut('=').0) == decoded(b.cut('=').0))
@@ -169,4 +174,35 @@ proof fn cut_passes_over(start: [u8], separator: u8, rest: [u8]) {
   claim (start + rest).cut(separator).0 == start + rest.cut(separator).0
 
   prove (start + rest).find_or_end(separator) == start.size + rest.find_or_end(separator)
+}
+
+// Different addresses always differ in one of their parts.
+pub proof fn parts_settle_the_address(a: [u8], b: [u8]) {
+  require base_in(a) == base_in(b), pieces_in(a) == pieces_in(b), fragment_in(a) == fragment_in(b)
+  claim a == b
+
+  parts_join_up(a)
+  parts_join_up(b)
+}
+
+proof fn parts_join_up(address: [u8]) {
+  spec pieces = pieces_in(address)
+  claim address
+    == base_in(address)
+      + (if pieces.size > 0 { "?" + pieces.join("&") } else { [] })
+      + fragment_in(address)
+
+  if address.cut('#').0.cut('?').1 is some(query) { parts_rejoin(query, pieces, "&") }
+}
+
+pub proof fn checked_values_match(pieces: [[u8]], parameters: [Parameter], name: Str) {
+  require parameters.size == pieces.size
+  require every at, parameter in parameters { is_parameter_in(pieces[at], parameter) }
+  claim parameters.filter(parameter => parameter.name == name).map(parameter => parameter.value)
+    == pieces.filter(piece => name_in(piece) == name).map(piece => value_in(piece))
+
+  spec last = pieces.size - 1
+  if last >= 0 {
+    checked_values_match(pieces[..last], parameters[..last], name)
+  }
 }
