@@ -20,6 +20,32 @@ pub spec fn has_no_duplicates(rules: Rules, collected: [Observation], list: [Add
   }
 }
 
+// Neither what was collected nor any earlier line of the list has this line's document.
+pub spec fn is_new(rules: Rules, collected: [Observation], list: [Address], at: Int) -> Bool {
+  0 <= at < list.size
+    and not is_collected(rules, collected, list[at])
+    and every earlier in 0..at { rules.identity(list[earlier]) != rules.identity(list[at]) }
+}
+
+// The removal is of this address, and names one that merges with it, where it says that it is.
+pub spec fn explains(
+  rules: Rules,
+  collected: [Observation],
+  kept: [Address],
+  removal: Removal,
+  address: Address,
+) -> Bool {
+  removal.address == address.text and match removal.found_in {
+    :list => any other in kept {
+      other.text == removal.duplicate_of and rules.identity(other) == rules.identity(address)
+    }
+    :history => any seen in collected {
+      seen.address.text == removal.duplicate_of
+        and rules.identity(seen.address) == rules.identity(address)
+    }
+  }
+}
+
 // Keeps the first address of each document, unless that document is among those `collected`.
 pub fn prune(rules: Rules, collected: [Observation], list: [Address]) -> Pruned {
   claim has_no_duplicates(rules, collected, result.kept)
@@ -34,6 +60,16 @@ pub fn prune(rules: Rules, collected: [Observation], list: [Address]) -> Pruned 
   claim every kept in result.kept { list.has(kept) }
   claim result.kept.size + result.removed.size == list.size
 
+  // Exactly the first address of each document is kept, in the list's order.
+  spec new = range_list(0, list.size).filter(at => is_new(rules, collected, list, at))
+  claim result.kept.size == new.size and every n, at in new { result.kept[n] == list[at] }
+
+  // Each of the others has one removal, in the list's order too.
+  spec repeats = range_list(0, list.size).filter(at => not is_new(rules, collected, list, at))
+  claim result.removed.size == repeats.size and every n, at in repeats {
+    explains(rules, collected, result.kept, result.removed[n], list[at])
+  }
+
   in_history = first_positions(rules, collected)
   var in_list = Map<Identity, Size>(), kept = List<Address>(), removed = List<Removal>()
   for index, address in list {
@@ -46,7 +82,23 @@ pub fn prune(rules: Rules, collected: [Observation], list: [Address]) -> Pruned 
 
     invariant kept.size + removed.size == index
 
+    invariant every each in kept { list[..index].has(each) }
+    invariant every done in list[..index] {
+      in_history.has(rules.identity(done)) or in_list.has(rules.identity(done))
+    }
+
+    spec new_so_far = range_list(0, index).filter(at => is_new(rules, collected, list, at))
+    spec repeats_so_far = range_list(0, index).filter(at => not is_new(rules, collected, list, at))
+
+    invariant kept.size == new_so_far.size
+      and every n, at in new_so_far { 0 <= at < index and kept[n] == list[at] }
+    invariant removed.size == repeats_so_far.size and every n, at in repeats_so_far {
+      0 <= at < index and explains(rules, collected, kept, removed[n], list[at])
+    }
+
     identity = rules.identity(address)
+    prove is_new(rules, collected, list, index)
+      == not (in_history.has(identity) or in_list.has(identity))
     if in_history.get(identity) is some(at) {
       duplicate_of = collected[at].address.text
       removed.push(Removal { address: address.text, duplicate_of, found_in: :history })
