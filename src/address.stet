@@ -11,6 +11,8 @@ pub type Address { pub readonly text: Text, pub readonly parts: Parts }
   claim joined(@parts) == @text
   // Each part is what the text says, down to each parameter's name and value.
   claim are_parts_of(@text, @parts)
+  // It begins with its scheme, so it can't be taken for a blank line or a byte-order mark.
+  claim @text.size > 0 and @text[0].is_letter()
 
 // An address that was collected in the past, and the fingerprint of what it gave.
 pub data Observation { address: Address, fingerprint: Text }
@@ -33,17 +35,35 @@ fn joined(parts: Parts) -> Text {
 }
 
 fn Address.checked(take text: Text, take parts: Parts) -> Address {
+  claim result.text == old text
+
   if joined(parts) != text { panic("Python's parts don't add up to the address") }
   if not check_parts(text, parts) { panic("Python's parts aren't what the address says") }
+  if text.is_empty() or not text[0].is_letter() {
+    panic("Python refuses an address with no scheme")
+  }
+
   Address { text, parts }
 }
 
 pub fn split_all(texts: [Text]) -> List<Address> {
+  claim if succeeds {
+    result.size == texts.size and every at, address in result { address.text == texts[at] }
+  }
+
   var addresses = List<Address>()
-  for batch in texts.chunks(batch_size) {
+  while addresses.size < texts.size {
+    invariant addresses.size <= texts.size
+    invariant every at, address in addresses { address.text == texts[at] }
+
+    spec start = addresses.size
+    batch = texts[addresses.size..].first_items(batch_size)
     answers = UrlParser.split(batch)
     if answers.size != batch.size { panic("Python gives one answer for each address") }
     for index, answer in take answers {
+      invariant addresses.size == start + index
+      invariant every at, address in addresses { address.text == texts[at] }
+
       match take answer {
         :parts(parts) => addresses.push(Address.checked(batch[index], parts))
         :refused(reason) => fail InvalidAddress { index: addresses.size, reason }
@@ -52,6 +72,11 @@ pub fn split_all(texts: [Text]) -> List<Address> {
   }
 
   addresses
+}
+
+// However often an address is split, it has the same parts.
+pub proof fn text_settles_the_parts(a: Address, b: Address) {
+  claim if a.text == b.text { a == b }
 }
 
 // Returns the values that a parameter has here, in order. There are none if it's absent.

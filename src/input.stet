@@ -1,6 +1,7 @@
 // Reads the two files that the curators supply.
 import csv
 import ./address { Address, Observation, split_all }
+import ./listing { is_read_from }
 
 pub data InvalidLine { line: Int, reason: Text }
 
@@ -13,6 +14,10 @@ fn Unsplit.add(edit self, text: Str, line: Int) {
 }
 
 fn Unsplit.split(self) -> List<Address> {
+  claim if succeeds {
+    result.size == @texts.size and every at, address in result { address.text == @texts[at] }
+  }
+
   split_all(@texts) catch e {
     fail InvalidLine { line: @lines[e.index], reason: "invalid address: {e.reason}" }
   }
@@ -20,8 +25,14 @@ fn Unsplit.split(self) -> List<Address> {
 
 // Reads a list with one address on each line.
 pub fn read_list(text: Str) -> List<Address> {
+  claim if succeeds { is_read_from(text, result) }
+
   var unsplit = Unsplit {}
-  for index, line in text.trim_prefix("\u{feff}").lines() {
+  lines = text.trim_prefix("\u{feff}").lines()
+  for index, line in lines {
+    invariant unsplit.texts
+      == lines[..index].filter(done => not done.is_blank()).map(done => done.trim())
+
     if not line.is_blank() { unsplit.add(line, index + 1) }
   }
 

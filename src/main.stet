@@ -6,6 +6,7 @@ import io
 import system
 import ./input { InvalidLine }
 import ./learn { Findings }
+import ./listing
 import ./prune { Pruned }
 import ./report
 import ./rules { RequiredPairs }
@@ -47,9 +48,7 @@ fn refuse_to_overwrite(report_file: cli.File, input_file: cli.File) {
 // The report is saved first, so that no list is printed without the evidence for it.
 fn write_results(report_file: cli.File, findings: Findings, pruned: Pruned) {
   io.save_or_print(report_file.path(), add => add(report.to_json(findings, pruned.removed)))
-  io.with_stdout(add => {
-    for address in pruned.kept { add("{address.text}\n") }
-  })
+  listing.print_list(pruned.kept)
 }
 
 fn summary(findings: Findings, pruned: Pruned) -> Text {

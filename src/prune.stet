@@ -1,5 +1,6 @@
 // Applies the rules to a collection list.
-import ./address { Address, Identity, Observation }
+import ./address { Address, Identity, Observation, text_settles_the_parts }
+import ./listing { is_read_from, listing, reads_back }
 import ./rules { Rules }
 
 pub type Source = list | history
@@ -120,6 +121,30 @@ pub proof fn pruning_twice_is_pruning_once(
 ) {
   spec once = prune(rules, collected, list).kept
   claim prune(rules, collected, once).kept == once
+}
+
+// The same holds of files: if what was printed is read as a list, the same bytes are printed again.
+pub proof fn second_run_prints_the_same(
+  rules: Rules,
+  collected: [Observation],
+  file: Str,
+  list: [Address],
+  printed: Str,
+  read_again: [Address],
+) {
+  spec once = prune(rules, collected, list).kept
+  claim if is_read_from(file, list)
+      and printed == listing(once)
+      and is_read_from(printed, read_again) {
+    listing(prune(rules, collected, read_again).kept) == printed
+  } by {
+    reads_back(file, list, once, printed)
+    prove every at, address in once { address == read_again[at] } by {
+      text_settles_the_parts(address, read_again[at])
+    }
+
+    prove read_again == once
+  }
 }
 
 // Returns the position of the first observation that has each identity.
