@@ -4,6 +4,7 @@
 import cli
 import io
 import system
+import ./address { Address, Observation }
 import ./input { InvalidLine }
 import ./learn { Findings }
 import ./listing
@@ -47,6 +48,11 @@ fn refuse_to_overwrite(report_file: cli.File, input_file: cli.File) {
 
 // The report is saved first, so that no list is printed without the evidence for it.
 fn write_results(report_file: cli.File, findings: Findings, pruned: Pruned) {
+  claim before listing.print_list(list) { list == pruned.kept and io.save_or_print returned _ }
+  claim if succeeds {
+    listing.print_list.calls.size == 1 and listing.print_list returned _
+  }
+
   io.save_or_print(report_file.path(), add => add(report.to_json(findings, pruned.removed)))
   listing.print_list(pruned.kept)
 }
@@ -59,6 +65,20 @@ fn summary(findings: Findings, pruned: Pruned) -> Text {
 }
 
 fn run(options: Options) -> Text {
+  // What's written comes from the history and the list that were read, under the options given.
+  claim before write_results(_, findings, pruned) {
+    findings.rules.required == options.min_pairs
+      and any read_input<List<Observation>>(_, _) returned history {
+        findings.rules.history == history and any read_input<List<Address>>(_, _) returned list {
+          pruned
+            == prune.prune(findings.rules, if options.skip_collected { history } else { [] }, list)
+        }
+      }
+  }
+
+  claim if succeeds { write_results.calls.size == 1 and write_results returned _ }
+  claim never uses Stdout except [write_results]
+
   refuse_to_overwrite(options.report, options.history)
   refuse_to_overwrite(options.report, options.list)
   history = read_input(options.history, input.read_history)
