@@ -1,49 +1,12 @@
 // Compares learning and pruning with a slow model on generated corpora. The model has its own
 // addresses, and looks at every pair of them.
 import ./address { split_all }
+import ./corpus { Corpus, Link, Name, Site, Visit, Wanted, csv_rows }
 import ./learn { Findings }
 import ./prune
 import ./samples { history_of }
 
-type Site = one | two
-type Name = x | y | z
-type Small = Int where 0 <= it <= 2
 type Required = Int where 1 <= it <= 3
-
-// A parameter with no value is written blank.
-data Link { site: Site, page: Bool, query: List<(Name, Small?)> }
-data Visit { link: Link, fingerprint: Text }
-
-fn Link.text(self) -> Text {
-  query = @query.map(((name, value)) => "{name}={value.map(n => "{n}") else ""}").join("&")
-  "http://{@site}/{@page}{if query == "" { "" } else { "?" }}{query}"
-}
-
-fn Link.without(self, names: [Name]) -> Link {
-  Link { ..self, query: @query.filter(((name, _)) => not names.has(name)) }
-}
-
-fn Link.values(self, wanted: Name) -> List<Small?> {
-  @query.filter(((name, _)) => name == wanted).map(((_, value)) => value)
-}
-
-// A document depends only on the parameters that `matter`, until it's revised. Each parameter in a
-// query brings its `companion` along, so that some only ever change together.
-data Corpus { links: List<Link>, matter: List<Name>, companion: Name?, revised: List<Link> }
-
-fn Corpus.visits(self) -> List<Visit> {
-  visits = @links.map(plain => {
-    var link = copy plain
-    link.query.truncate(2)
-    if @companion is some(name) and link.query.first() is some((_, value)) {
-      link.query.push((name, value))
-    }
-
-    Visit { link, fingerprint: link.without(Name.all.filter(name => not @matter.has(name))).text() }
-  })
-
-  visits + @revised.first_items(1).map(link => Visit { link, fingerprint: "revised" })
-}
 
 fn is_safe(visits: [Visit], ignored: [Name]) -> Bool {
   visits.all(a => visits.all(b => {
@@ -62,27 +25,41 @@ fn is_pair(a: Visit, b: Visit, ignored: [Name], name: Name) -> Bool {
 // Counts the most pairs that share no address, by pairing off the two with the fewest partners
 // left.
 fn support(visits: [Visit], ignored: [Name], name: Name) -> Int {
-  var left = Set.of(visits).keys(), pairs = 0
+  distinct = Set.of(visits).keys()
+  all_at = List.filled_by(distinct.size, at => at)
+  var partners = distinct.map(a => all_at.filter(at => is_pair(a, distinct[at], ignored, name)))
+  var pairs = 0
   loop {
-    partners = left.map(a => left.filter(b => is_pair(a, b, ignored, name)))
-    usable = List.filled_by(left.size, at => at).filter(at => not partners[at].is_empty())
+    usable = all_at.filter(at => not partners[at].is_empty())
     first = usable.min_by(at => partners[at].size) else return pairs
-    second = usable.filter(at => partners[first].has(left[at])).min_by(at => partners[at].size)
-      else panic("a partner's partner is usable")
-    _ = left.remove(max(first, second))
-    _ = left.remove(min(first, second))
+    second = partners[first].min_by(at => partners[at].size) else panic("it has a partner")
+    partners[first].clear()
+    partners[second].clear()
+    for edit others in partners { others.retain(at => at != first and at != second) }
     pairs += 1
   }
 }
 
 fn learn_from(visits: [Visit], required: Required) -> Findings {
-  learn.learn(history_of(visits.map(visit => "{visit.link.text()},{visit.fingerprint}")), required)
+  learn.learn(history_of(csv_rows(visits)), required)
 }
 
 fn ignored_on(findings: Findings, site: Site) -> List<Name> {
   Name.all.filter(
-    name => findings.rules.by_site.get("http://{site}") is some(rules) and rules.has(name.name)
+    name => findings.rules.by_site.get(site.key) is some(rules) and rules.has(name.key)
   )
+}
+
+test "an address is split into the parts that it was built from" (link: Link) {
+  address = split_all([link.text()])[0]
+  expect address.parts.site == link.site.key and address.parts.fragment == link.fragment.text
+  expect address.parts.parameters.map(each => each.name)
+    == link.query.map(each => copy each.name.key)
+  for first, a in address.parts.parameters {
+    for second, b in address.parts.parameters {
+      expect (a.value == b.value) == (link.query[first].value == link.query[second].value)
+    }
+  }
 }
 
 test "the rules are safe and supported, and none could be added" (
@@ -114,8 +91,9 @@ test "every rejection gives a true reason" (corpus: Corpus, required: Required) 
   visits = corpus.visits()
   findings = learn_from(visits, required)
   for rejection in findings.rejections {
-    site = Site.from_name(rejection.site.trim_prefix("http://")) else panic("an unknown site")
-    name = Name.from_name(rejection.parameter) else panic("an unknown parameter")
+    site = Site.all.first_where(each => each.key == rejection.site) else panic("an unknown site")
+    name = Name.all.first_where(each => each.key == rejection.parameter)
+      else panic("an unknown parameter")
     more = ignored_on(findings, site) + [name]
     match rejection.reason {
       :conflict(pair) => expect not is_safe([visits[pair.first], visits[pair.second]], more)
@@ -137,8 +115,9 @@ test "a site's rules don't depend on other sites, or on the rows' order or repea
 
 test "the first address of each document is kept, and pruning again changes nothing" (
   corpus: Corpus,
-  list: List<Link>,
+  wanted: Wanted,
 ) {
+  list = wanted.list(corpus.visits())
   findings = learn_from(corpus.visits(), 1)
   var documents = List<Link>(), expected = List<Text>()
   for link in list {

@@ -1,0 +1,145 @@
+// Generated histories and lists. A Link is built from parts that are known, so the tests that use
+// it never ask the program's parser what an address means.
+
+// Each of these has a `usual` spelling and an `other` one. `key` is how the report shows it.
+pub table Site | key: Str              | usual: Str            | other: Str {
+  one          | "http://a.example"    | "http://a.example"    | "HTTP://b.example:81@A.Example:"
+  two          | "http://a.example:81" | "http://a.example:81" | "http://a.example:081"
+}
+
+pub table Name | key: Str     | usual: Str | other: Str {
+  x            | "x"          | "x"        | "%78"
+  y            | "X[]"        | "X[]"      | "X%5b%5D"
+  z            | "x%20%C3%A9" | "x+é"      | "x%20%c3%a9"
+  nameless     | ""           | ""         | ""
+}
+
+// With no name, the other spelling of a blank value makes an empty piece.
+pub table Value | usual: Str   | other: Str {
+  blank         | "="          | ""
+  words         | "=a+b,%26=?" | "=a%20b%2C%26%3D%3f"
+  high_byte     | "=%FE%"      | "=%fe%25"
+  other_byte    | "=%FF%"      | "=%ff%25"
+}
+
+pub table Fragment | text: Str {
+  absent           | ""
+  empty            | "#"
+  like_query       | "#?x=1&x"
+}
+
+pub data Piece { name: Name, value: Value, is_respelled: Bool = false }
+
+// Different Links have different texts.
+pub data Link {
+  site: Site,
+  page: Bool,
+  query: List<Piece>,
+  is_respelled: Bool = false,
+  fragment: Fragment = :absent,
+}
+
+pub data Visit { link: Link, fingerprint: Text }
+
+fn Piece.text(self) -> Text {
+  if @is_respelled { "{@name.other}{@value.other}" } else { "{@name.usual}{@value.usual}" }
+}
+
+pub fn Link.text(self) -> Text {
+  site = if @is_respelled { @site.other } else { @site.usual }
+  query = if @query.is_empty() { "" } else { "?" + @query.map(piece => piece.text()).join("&") }
+  "{site}/{@page}{query}{@fragment.text}"
+}
+
+pub fn Link.without(self, names: [Name]) -> Link {
+  Link { ..self, query: @query.filter(piece => not names.has(piece.name)) }
+}
+
+pub fn Link.values(self, name: Name) -> List<Value> {
+  @query.filter(piece => piece.name == name).map(piece => piece.value)
+}
+
+// Links that are drawn apart would hardly ever be alike, with all those spellings. So they start
+// plain, and each Variant adds one that's a single change away from an earlier one.
+pub data PlainLink { site: Site, page: Bool, query: List<(Name, Value)> }
+pub data Variant { of: u8, change: Change }
+
+pub type Change =
+  | add(Piece)
+  | set_value(Value)
+  | respell_piece
+  | move_piece
+  | respell_site
+  | set_site(Site)
+  | set_fragment(Fragment)
+
+fn PlainLink.link(self) -> Link {
+  Link { site: @site, page: @page, query: @query.map(((name, value)) => Piece { name, value }) }
+}
+
+fn Link.changed(self, change: Change) -> Link {
+  var link = copy self
+  match change {
+    :add(piece) => link.query.push(piece)
+    :set_value(value) => if link.query.size > 0 { link.query[0].value = value }
+    :respell_piece => if link.query.pop() is some(last) {
+      link.query.push(Piece { ..last, is_respelled: not last.is_respelled })
+    }
+    :move_piece => if link.query.pop() is some(last) { link.query.insert(0, last) }
+    :respell_site => link.is_respelled = not link.is_respelled
+    :set_site(site) => link.site = site
+    :set_fragment(fragment) => link.fragment = fragment
+  }
+
+  link
+}
+
+fn with_variants(take links: List<Link>, variants: [Variant]) -> List<Link> {
+  if links.is_empty() { return links }
+  for variant in variants {
+    links.push(links[links.size - 1 - Int(variant.of) % links.size].changed(variant.change))
+  }
+
+  links
+}
+
+// A document depends only on the parameters that `matter`, until it's revised. Each parameter in a
+// query brings its `companion` along, so that some only ever change together.
+pub data Corpus {
+  links: List<PlainLink>,
+  variants: List<Variant>,
+  matter: List<Name>,
+  companion: Name?,
+  revised: List<PlainLink>,
+}
+
+pub fn Corpus.visits(self) -> List<Visit> {
+  links = @links.map(plain => {
+    var link = plain.link()
+    link.query.truncate(2)
+    if @companion is some(name) and link.query.first() is some(first) {
+      link.query.push(Piece { name, value: first.value })
+    }
+
+    link
+  })
+
+  irrelevant = Name.all.filter(name => not @matter.has(name))
+  visits = with_variants(links, @variants)
+    .map(link => { Visit { link, fingerprint: link.without(irrelevant).text() } })
+
+  visits
+    + @revised.first_items(1).map(plain => Visit { link: plain.link(), fingerprint: "revised" })
+}
+
+// A list to collect. Its variants may be of addresses in the history.
+pub data Wanted { links: List<PlainLink>, variants: List<Variant> }
+
+pub fn Wanted.list(self, history: [Visit]) -> List<Link> {
+  known = history.map(visit => visit.link) + @links.map(plain => plain.link())
+  copy with_variants(known, @variants)[history.size..]
+}
+
+pub fn csv_rows(visits: [Visit]) -> List<Text> {
+  visits.map(visit => "\"{visit.link.text()}\",\"{visit.fingerprint}\"")
+}
