@@ -33,6 +33,8 @@
 - Two spellings of one value, such as `a+b` and `a%20b`, or `x` and `x=`, aren't a supporting pair.
 - A rule's count of pairs is the one on which it was adopted. A rejection's is what the parameter would
   have on top of the site's rules, so a group that failed shows as parameters with too few pairs.
+- `together_with` also names an ignored parameter that's only escaped differently in a pair, or stands
+  in another place. If two swap places, it names both.
 - Fingerprints are compared exactly, and can't be blank. Spaces around an address or a fingerprint,
   blank lines and other columns of the history are passed over.
 - A site is the same whatever the case of its ASCII letters, the user name or the zeros before its

@@ -140,6 +140,14 @@ pub fn Wanted.list(self, history: [Visit]) -> List<Link> {
   copy with_variants(known, @variants)[history.size..]
 }
 
+pub fn site_named(key: Str) -> Site {
+  Site.all.first_where(site => site.key == key) else panic("an unknown site")
+}
+
+pub fn parameter_named(key: Str) -> Name {
+  Name.all.first_where(name => name.key == key) else panic("an unknown parameter")
+}
+
 pub fn csv_rows(visits: [Visit]) -> List<Text> {
   visits.map(visit => "\"{visit.link.text()}\",\"{visit.fingerprint}\"")
 }

@@ -1,14 +1,14 @@
 // Compares learning and pruning with a slow model on generated corpora. The model has its own
 // addresses, and looks at every pair of them.
 import ./address { split_all }
-import ./corpus { Corpus, Link, Name, Site, Visit, Wanted, csv_rows }
+import ./corpus { Corpus, Link, Name, Site, Visit, Wanted, csv_rows, parameter_named, site_named }
 import ./learn { Findings }
 import ./prune
 import ./samples { history_of }
 
-type Required = Int where 1 <= it <= 3
+pub type Required = Int where 1 <= it <= 3
 
-fn is_safe(visits: [Visit], ignored: [Name]) -> Bool {
+pub fn is_safe(visits: [Visit], ignored: [Name]) -> Bool {
   visits.all(a => visits.all(b => {
     a.link == b.link
       or a.fingerprint == b.fingerprint
@@ -16,7 +16,7 @@ fn is_safe(visits: [Visit], ignored: [Name]) -> Bool {
   }))
 }
 
-fn is_pair(a: Visit, b: Visit, ignored: [Name], name: Name) -> Bool {
+pub fn is_pair(a: Visit, b: Visit, ignored: [Name], name: Name) -> Bool {
   a.fingerprint == b.fingerprint
     and a.link.without(ignored) == b.link.without(ignored)
     and a.link.values(name) != b.link.values(name)
@@ -24,7 +24,7 @@ fn is_pair(a: Visit, b: Visit, ignored: [Name], name: Name) -> Bool {
 
 // Counts the most pairs that share no address, by pairing off the two with the fewest partners
 // left.
-fn support(visits: [Visit], ignored: [Name], name: Name) -> Int {
+pub fn support(visits: [Visit], ignored: [Name], name: Name) -> Int {
   distinct = Set.of(visits).keys()
   all_at = List.filled_by(distinct.size, at => at)
   var partners = distinct.map(a => all_at.filter(at => is_pair(a, distinct[at], ignored, name)))
@@ -40,11 +40,11 @@ fn support(visits: [Visit], ignored: [Name], name: Name) -> Int {
   }
 }
 
-fn learn_from(visits: [Visit], required: Required) -> Findings {
+pub fn learn_from(visits: [Visit], required: Required) -> Findings {
   learn.learn(history_of(csv_rows(visits)), required)
 }
 
-fn ignored_on(findings: Findings, site: Site) -> List<Name> {
+pub fn ignored_on(findings: Findings, site: Site) -> List<Name> {
   Name.all.filter(
     name => findings.rules.by_site.get(site.key) is some(rules) and rules.has(name.key)
   )
@@ -91,9 +91,8 @@ test "every rejection gives a true reason" (corpus: Corpus, required: Required) 
   visits = corpus.visits()
   findings = learn_from(visits, required)
   for rejection in findings.rejections {
-    site = Site.all.first_where(each => each.key == rejection.site) else panic("an unknown site")
-    name = Name.all.first_where(each => each.key == rejection.parameter)
-      else panic("an unknown parameter")
+    site = site_named(rejection.site)
+    name = parameter_named(rejection.parameter)
     more = ignored_on(findings, site) + [name]
     match rejection.reason {
       :conflict(pair) => expect not is_safe([visits[pair.first], visits[pair.second]], more)

@@ -3,7 +3,7 @@ import json { Json }
 import ./address { Address, Observation }
 import ./learn { Findings, Rejection }
 import ./prune { Removal }
-import ./rules { Pair }
+import ./rules { Pair, Rules }
 
 data Report {
   required_pairs: Int,
@@ -40,24 +40,29 @@ pub fn to_json(findings: Findings, removed: [Removal]) -> Text {
         site,
         parameter,
         supporting_pairs: pairs.size,
-        together_with: other_differences(history, pairs, parameter),
+        together_with: other_differences(findings.rules, pairs, parameter),
         evidence: pairs[..required].map(pair => show_pair(history, pair)),
       })
     }
   }
 
-  rejected = findings.rejections.map(rejection => show_rejection(history, rejection))
+  rejected = findings.rejections.map(rejection => show_rejection(findings.rules, rejection))
   json.pretty(json.encode(Report { required_pairs: required, rules, rejected, removed })) + "\n"
 }
 
-fn show_rejection(history: [Observation], rejection: Rejection) -> Rejected {
+fn show_rejection(rules: Rules, rejection: Rejection) -> Rejected {
   Rejection { site, parameter, reason } = rejection
   match reason {
     :too_few_pairs(count) =>
       :too_few_pairs(TooFewPairs { site, parameter, supporting_pairs: count })
     :conflict(pair) => {
-      together_with = other_differences(history, [pair], parameter)
-      :conflict(Conflict { site, parameter, together_with, evidence: show_pair(history, pair) })
+      together_with = other_differences(rules, [pair], parameter)
+      :conflict(Conflict {
+        site,
+        parameter,
+        together_with,
+        evidence: show_pair(rules.history, pair),
+      })
     }
   }
 }
@@ -70,25 +75,48 @@ fn show(seen: Observation) -> ShownObservation {
   ShownObservation { address: seen.address.text, fingerprint: seen.fingerprint }
 }
 
-// Returns the parameters in which any of the pairs differ, apart from the one named.
-fn other_differences(history: [Observation], pairs: [Pair], name: Str) -> List<Text> {
+// Returns the other parameters in which any of the pairs differ. Ignoring them and the one named is
+// enough to merge every pair.
+fn other_differences(rules: Rules, pairs: [Pair], name: Str) -> List<Text> {
   var names = Set<Text>()
   for pair in pairs {
-    first = values_by_name(history[pair.first].address)
-    second = values_by_name(history[pair.second].address)
-    for other in first.keys() + second.keys() {
-      if other != name and first.get(other) != second.get(other) { names.add(other) }
-    }
+    first = rules.history[pair.first].address
+    second = rules.history[pair.second].address
+    names.add_all(differences(rules, first, second, name))
   }
 
-  names.keys().sorted()
+  names.keys().filter(other => other != name).sorted()
 }
 
-fn values_by_name(address: Address) -> Map<Text, List<List<u8>>> {
-  var values = Map<Text, List<List<u8>>>()
-  for parameter in address.parts.parameters {
-    values.get_or_insert(parameter.name, []).push(parameter.value)
+// Returns `name` and the parameters that are written differently, or have moved. Equal values
+// aren't enough, since addresses also stay apart for their escapes and their order.
+fn differences(rules: Rules, first: Address, second: Address, name: Str) -> Set<Text> {
+  in_first = texts_by_name(first)
+  in_second = texts_by_name(second)
+  var names = Set<Text>()
+  names.add(name)
+  for other in in_first.keys() + in_second.keys() {
+    if in_first.get(other) != in_second.get(other) { names.add(other) }
   }
 
-  values
+  // Both have the same pieces left, and only an ignored one can have moved past the others.
+  ignored = rules.by_site.get(first.parts.site) else return names
+  loop {
+    places = second.identity(each => names.has(each)).parameters
+    size_before = names.size
+    for at, parameter in first.parts.parameters.filter(each => not names.has(each.name)) {
+      if parameter.text != places[at] and ignored.has(parameter.name) { names.add(parameter.name) }
+    }
+
+    if names.size == size_before { return names }
+  }
+}
+
+fn texts_by_name(address: Address) -> Map<Str, List<Str>> {
+  var texts = Map<Str, List<Str>>()
+  for parameter in address.parts.parameters {
+    texts.get_or_insert(parameter.name, []).push(parameter.text)
+  }
+
+  texts
 }

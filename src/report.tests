@@ -1,3 +1,5 @@
+import ./corpus { Corpus, Name, Visit, parameter_named, site_named }
+import ./model { Required, is_pair, is_safe, learn_from, support }
 import ./samples { history_of }
 
 fn report_on(rows: [Text], removed: [Removal] = []) -> Text {
@@ -38,4 +40,152 @@ test "evidence names the other parameters that it depends on" {
   expect report.rules.map(rule => "{rule.parameter} with {rule.together_with.join(" ")}")
     == ["x with y", "y with x"]
   expect report.rejected[1] is :conflict(conflict) and conflict.together_with == ["x", "y"]
+}
+
+test "evidence also depends on an ignored parameter that's only respelled or moved" {
+  rows: List<Text> = [
+    "http://a/1?q=1,f", "http://a/1?q=2,f", "http://a/2?q=a+b&x=1,g", "http://a/2?q=a%20b&x=2,h",
+    "http://a/3?q=1&k=0&y=1,i", "http://a/3?k=0&q=1&y=2,i",
+  ]
+  report = json.decode<Report>(report_on(rows))
+  expect report.rules.map(rule => "{rule.parameter} with {rule.together_with.join(" ")}")
+    == ["q with ", "y with q"]
+  expect report.rejected[1] is :conflict(conflict) and conflict.together_with == ["q"]
+}
+
+test "a parameter that stands still while others move past it is named too" {
+  rows: List<Text> = [
+    "http://a/1?p=1,f", "http://a/1?p=2,f", "http://a/1?q=1,f", "http://a/1,f",
+    "http://a/2?p&q&k&x=1,g", "http://a/2?k&q&p&x=2,h",
+  ]
+  report = json.decode<Report>(report_on(rows))
+  expect report.rejected[1] is :conflict(conflict) and conflict.together_with == ["p", "q"]
+}
+
+test "two that swap places are both named, and the count stays the one that was adopted" {
+  rows: List<Text> = [
+    "http://a/1?z=1,f", "http://a/1?z=2,f", "http://a/2?z&x&y=1,g", "http://a/2?x&z&y=2,g",
+    "http://a/3?x=1&y=1,h", "http://a/3?x=2&y=2,h",
+  ]
+  report = json.decode<Report>(report_on(rows))
+  expect report.rules.map(rule => rule.parameter) == ["x", "y", "z"]
+  expect report.rules[1].together_with == ["x", "z"] and report.rules[1].supporting_pairs == 1
+}
+
+// The tests below hold the report's JSON against the generated history, as a curator would.
+
+fn generated_report(visits: [Visit], required: Required) -> Report {
+  json.decode<Report>(to_json(learn_from(visits, required), []))
+}
+
+fn ruled_on(report: Report, site: Str) -> List<Name> {
+  report.rules.filter(rule => rule.site == site).map(rule => parameter_named(rule.parameter))
+}
+
+fn visits_to(visits: [Visit], site: Str) -> List<Visit> {
+  visits.filter(visit => visit.link.site == site_named(site))
+}
+
+fn find_visit(visits: [Visit], shown: ShownObservation) -> Visit {
+  visits.first_where(
+    each => each.link.text() == shown.address and each.fingerprint == shown.fingerprint
+  ) else panic("the evidence isn't in the site's history")
+}
+
+// Whether a parameter is written alike in both, and stands in the same place among the others.
+fn is_alike(a: Visit, b: Visit, name: Name) -> Bool {
+  a.link.query.filter(piece => piece.name == name)
+      == b.link.query.filter(piece => piece.name == name)
+    and Name.all.all(other => {
+      rest = Name.all.filter(each => each != name and each != other)
+      left = a.link.without(rest).query
+      right = b.link.without(rest).query
+      left.size != right.size or left.map(piece => piece.name) == right.map(piece => piece.name)
+    })
+}
+
+fn subsets(names: [Name]) -> List<List<Name>> {
+  var found: List<List<Name>> = [[]]
+  for name in names { found.append(found.map(subset => subset + [name])) }
+  found
+}
+
+test "each parameter in the history is reported once, and no other" (
+  corpus: Corpus,
+  required: Required,
+) {
+  report = generated_report(corpus.visits(), required)
+  reported = report.rules.map(rule => (rule.site, rule.parameter))
+    + report.rejected.map(rejected => match rejected {
+      :conflict(each) => (each.site, each.parameter)
+      :too_few_pairs(each) => (each.site, each.parameter)
+    })
+
+  seen = corpus.visits().flat_map(visit => {
+    visit.link.query.map(piece => (copy visit.link.site.key, copy piece.name.key))
+  })
+
+  expect reported.sorted() == Set.of(seen).keys().sorted()
+  expect report.required_pairs == required
+}
+
+test "a rule's evidence, count and together_with are true of the history" (
+  corpus: Corpus,
+  required: Required,
+) {
+  report = generated_report(corpus.visits(), required)
+  for rule in report.rules {
+    visits = visits_to(corpus.visits(), rule.site)
+    ruled = ruled_on(report, rule.site)
+    name = parameter_named(rule.parameter)
+    others = rule.together_with.map(other => parameter_named(other))
+    expect others.all(other => other != name and ruled.has(other))
+
+    pairs =
+      rule.evidence.map(pair => (find_visit(visits, pair.first), find_visit(visits, pair.second)))
+    expect pairs.size == required and rule.supporting_pairs >= required
+    expect Set.of(pairs.map(((a, _)) => a.link) + pairs.map(((_, b)) => b.link)).size
+      == 2 * required
+    expect pairs.all(((a, b)) => is_pair(a, b, others + [name], name))
+    if rule.supporting_pairs == required {
+      expect others.all(other => pairs.any(((a, b)) => not is_alike(a, b, other)))
+    }
+
+    // The count is all the pairs that there were under the rules of the time. If two parameters
+    // swap places, both are named, though one may have got its rule later and added more pairs.
+    most = support(visits, others + [name], name)
+    expect rule.supporting_pairs == most or (others.size > 1 and rule.supporting_pairs < most)
+    expect subsets(ruled).any(then => rule.supporting_pairs == support(visits, then + [name], name))
+    expect others.is_empty() == (support(visits, [name], name) >= required)
+  }
+}
+
+test "a rejection's evidence, count and together_with are true of the history" (
+  corpus: Corpus,
+  required: Required,
+) {
+  report = generated_report(corpus.visits(), required)
+  for rejected in report.rejected {
+    match rejected {
+      :too_few_pairs(few) => {
+        visits = visits_to(corpus.visits(), few.site)
+        name = parameter_named(few.parameter)
+        more = ruled_on(report, few.site) + [name]
+        expect few.supporting_pairs == support(visits, more, name)
+        expect few.supporting_pairs < required and is_safe(visits, more)
+      }
+      :conflict(conflict) => {
+        visits = visits_to(corpus.visits(), conflict.site)
+        name = parameter_named(conflict.parameter)
+        others = conflict.together_with.map(other => parameter_named(other))
+        a = find_visit(visits, conflict.evidence.first)
+        b = find_visit(visits, conflict.evidence.second)
+        expect not is_safe([a, b], others + [name])
+        expect others.all(
+          other => ruled_on(report, conflict.site).has(other) and not is_alike(a, b, other)
+        )
+        expect others.is_empty() == not is_safe(visits, [name])
+      }
+    }
+  }
 }
