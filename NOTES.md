@@ -18,7 +18,8 @@
 5. No document drops off my list: an address goes only if another stands for it, and the two differ
    in nothing but parameters that their site ignores.
 6. The shorter list holds only addresses that I wrote, as I wrote them, with their blank and repeated
-   parameters.
+   parameters. It has the first address of each document, in my order.
+7. What the report shows me is true of my history and my list.
 
 ## Other rules that a user would notice
 - If two parameters are each safe to ignore but not both, the one with more pairs wins, and then the

@@ -17,8 +17,8 @@ blog.example ignores `utm_source` and `utm_medium`, which only ever change toget
 - **`--skip-collected`** also leaves out the documents that the history already has.
 - **The report** is JSON. `rules` has each rule's count of pairs, and N of them as its `evidence`.
   `rejected` has every other parameter in the history, with a `conflict` or `too_few_pairs`.
-  `together_with` names the other parameters in which the pairs differ, so it's empty for a parameter
-  that was judged alone. `removed` has each pruned address and the one that stands for it.
+  `together_with` names the other parameters in which the pairs differ, so it's empty only for a
+  parameter that was judged alone. `removed` has each pruned address and the one that stands for it.
 
 It exits with 1 for a mistake in an input, whose line it names, with 2 for a wrong option or a file
 that can't be read as UTF-8, and with 3 if output was lost. A million past addresses and a list of
@@ -35,22 +35,36 @@ lack pairs. The rules are only as good as the history: if it shows `page=1` to b
 `page`, and never shows `page=2`, then `page` looks ignored. `rules` and `removed` are worth a look.
 
 ## What's proved
-These hold of addresses once they've been read and split.
-- Pruning a pruned list, with the same rules and options, gives exactly the same list.
-- Every listed address is kept, or merges with one that's kept or, on request, was collected. No two
-  that are kept merge, and each was on the list.
-- Addresses merge only if they're on the same site and are written the same, apart from parameters
-  for which that site has a rule.
+- The shorter list has exactly the first address of each document, in the list's order and as written,
+  apart from spaces around it. On request, the documents that were collected are left out.
+- Every other address has one removal. Its `duplicate_of` merges with it, and is kept or was collected,
+  as `found_in` says.
+- Addresses merge exactly when they're on the same site and are written the same, apart from parameters
+  for which that site has a rule. On a site with no rules, only identical addresses merge.
+- No path, query or fragment changes an address's site, and two parameters have one name only if their
+  names decode to the same bytes.
+- The printed list reads back as the same addresses. Pruning that with the same rules and options
+  prints the same bytes.
+- A run that succeeds prints that list once, after it has saved the report, and under the options given.
+
+The proofs start from the list's text and the history's rows, and end at the printed list and at the
+rules and removals that the report is made from. They don't say that Python accepts an address.
 
 ## What's checked on every run
 A failed check would be a bug, and stops the run before anything is written. It's proved that nothing
 that breaks these gets past the checks.
 - The adopted rules, taken together, merge no two observed addresses with different fingerprints.
-- Every rule has the required number of supporting pairs.
-- The parts that Python gives join up to exactly the address that it was given.
+- Every rule has the required number of supporting pairs, on its own site and with no address in two.
+- The parts that Python gives join up to exactly the address that it was given. The site, the fragment,
+  and each parameter's bounds, name and value are what the text says, as src/syntax.stet defines them.
 
 ## What's only tested
+The generated histories and lists have escapes, ports, fragments, empty pieces and reordered parameters.
 - That the search finds rules. Against a slow model, it leaves out no parameter that could be added by
   itself, and gives true reasons for its rejections. Where there are conflicts, it may miss a group.
-- Which site an address is on, and its parameters' names and values.
-- Reading the files, the order of the shorter list, printing it, and the report.
+- The report as it's saved. Its evidence, counts, `together_with` and removals are compared with
+  generated histories, and the printed list with what its rules give.
+- That a second run on the same history learns the same rules.
+- Which addresses are refused, and that the others pass the check on Python's parts.
+- Reading the history's CSV, which file is read as which, the messages and exit codes, and that the
+  report is replaced all at once.
