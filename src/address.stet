@@ -53,7 +53,6 @@ pub fn split_all(texts: [Text]) -> List<Address> {
 
   var addresses = List<Address>()
   while addresses.size < texts.size {
-    invariant addresses.size <= texts.size
     invariant every at, address in addresses { address.text == texts[at] }
 
     spec start = addresses.size

@@ -49,6 +49,5 @@ proof fn lines_read_back(list: [Address]) {
   if list.size > 0 {
     lines_read_back(list[1..])
     prove listing(list) == list[0].text.bytes + ['\n'] + listing(list[1..])
-    prove listing(list).find_or_end('\n') == list[0].text.size
   }
 }

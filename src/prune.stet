@@ -142,8 +142,6 @@ pub proof fn second_run_prints_the_same(
     prove every at, address in once { address == read_again[at] } by {
       text_settles_the_parts(address, read_again[at])
     }
-
-    prove read_again == once
   }
 }
 

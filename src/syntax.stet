@@ -156,24 +156,15 @@ proof fn finds_scheme_and_authority(address: [u8], scheme: [u8], authority: [u8]
   require address == scheme + "://" + authority + rest
   claim address.cut(':').0 == scheme and authority_in(address) == authority
 
-  spec start = scheme + "://" + authority
   spec path = rest.cut('#').0.cut('?').0
-  cut_passes_over(start, '#', rest)
-  cut_passes_over(start, '?', rest.cut('#').0)
   prove base_in(address) == scheme + [':'] + ("//" + authority + path)
-  cut_join(scheme, ':', "//" + authority + path)
   prove address == scheme + [':'] + ("//" + authority + rest)
-  cut_join(scheme, ':', "//" + authority + rest)
-  prove path.cut('/').0.size == 0
   cut_passes_over(authority, '/', path)
-  prove ("//" + authority + path).strip_prefix("//") == some(authority + path)
 }
 
 proof fn cut_passes_over(start: [u8], separator: u8, rest: [u8]) {
   require not start.has(separator)
   claim (start + rest).cut(separator).0 == start + rest.cut(separator).0
-
-  prove (start + rest).find_or_end(separator) == start.size + rest.find_or_end(separator)
 }
 
 // Different addresses always differ in one of their parts.
@@ -181,6 +172,7 @@ pub proof fn parts_settle_the_address(a: [u8], b: [u8]) {
   require base_in(a) == base_in(b), pieces_in(a) == pieces_in(b), fragment_in(a) == fragment_in(b)
   claim a == b
 
+  // Each is its parts joined up.
   parts_join_up(a)
   parts_join_up(b)
 }
@@ -191,8 +183,6 @@ proof fn parts_join_up(address: [u8]) {
     == base_in(address)
       + (if pieces.size > 0 { "?" + pieces.join("&") } else { [] })
       + fragment_in(address)
-
-  if address.cut('#').0.cut('?').1 is some(query) { parts_rejoin(query, pieces, "&") }
 }
 
 pub proof fn checked_values_match(pieces: [[u8]], parameters: [Parameter], name: Str) {
