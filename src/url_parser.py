@@ -1,6 +1,7 @@
 """The Python side of url_parser.stet."""
 import re
-from urllib.parse import parse_qsl, quote, urlsplit
+from functools import lru_cache
+from urllib.parse import SplitResult, parse_qsl, quote, urlsplit
 
 from stet import Answer, Parameter, Parts
 
@@ -10,7 +11,9 @@ CONTROL_CHARACTER = re.compile(r"[\x00-\x1f]")
 HOST_AND_PORT = re.compile(r"(?P<host>\[[^\[\]]+\]|[^\[\]:]+)(:[0-9]*)?")
 
 
-def site_of(url):
+@lru_cache(maxsize=4096)  # Most addresses are on a site that has come up before.
+def site_of(scheme, netloc):
+    url = SplitResult(scheme, netloc, path="", query="", fragment="")
     port = url.port
     if not url.scheme or not url.hostname:
         raise ValueError("it needs a scheme and a host, as in https://example.org/")
@@ -46,7 +49,7 @@ def parts_of(address):
     fragment = f"#{url.fragment}" if "#" in address else ""
     base, question_mark, _ = address.removesuffix(fragment).partition("?")
     parameters = parameters_of(url.query) if question_mark else []
-    return Parts(site_of(url), base, parameters, fragment)
+    return Parts(site_of(url.scheme, url.netloc), base, parameters, fragment)
 
 
 def answer_for(address):
