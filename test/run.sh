@@ -21,3 +21,7 @@ diff once.txt twice.txt
 code=0
 "$PROGRAM" history.csv list.txt --report report.json > /dev/full || code=$?
 test "$code" = 3
+
+code=0
+"$PROGRAM" history.csv list.txt --report out > out || code=$?
+test "$code" = 2
