@@ -43,3 +43,5 @@
 - An address needs a scheme and a host, and can't have a control character, or brackets around only
   part of its host. The first invalid line stops the run, with nothing written.
 - The report replaces its file all at once, before the list is printed. It can't be one of the inputs.
+- If standard output is a file, it can't be an input or the report. With `> LIST`, the shell has
+  emptied the list before the run can refuse.

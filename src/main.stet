@@ -36,13 +36,22 @@ fn read_input<T: Owned>(file: cli.File, parse: fn(Str) -> T fails InvalidLine) -
   }
 }
 
-fn refuse_to_overwrite(report_file: cli.File, input_file: cli.File) {
-  is_same = io.is_same_file(report_file.path(), input_file.path()) catch e {
-    fail Failure.cannot_start("{e}")
-  }
+// Neither output may be an input, or the other output.
+fn check_outputs(history_file: cli.File, list_file: cli.File, report_file: cli.File) {
+  refuse_to_overwrite("--report", report_file.path(), history_file)
+  refuse_to_overwrite("--report", report_file.path(), list_file)
 
-  if is_same {
-    fail Failure.cannot_start("--report would overwrite {input_file}")
+  // A terminal or a pipe has nothing to lose by being shared.
+  if io.stat("/dev/stdout") is some(output) and output.kind is :file {
+    refuse_to_overwrite("standard output", "/dev/stdout", history_file)
+    refuse_to_overwrite("standard output", "/dev/stdout", list_file)
+    refuse_to_overwrite("standard output", "/dev/stdout", report_file)
+  }
+}
+
+fn refuse_to_overwrite(output_name: Str, output: Path, file: cli.File) {
+  if io.is_same_file(output, file.path()) {
+    fail Failure.cannot_start("{output_name} would overwrite {file}")
   }
 }
 
@@ -79,8 +88,10 @@ fn run(options: Options) -> Text {
   claim if succeeds { write_results.calls.size == 1 and write_results returned _ }
   claim never uses Stdout except [write_results]
 
-  refuse_to_overwrite(options.report, options.history)
-  refuse_to_overwrite(options.report, options.list)
+  check_outputs(options.history, options.list, options.report) catch io.Error(e) {
+    fail Failure.cannot_start("{e}")
+  }
+
   history = read_input(options.history, input.read_history)
   list = read_input(options.list, input.read_list)
 
