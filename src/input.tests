@@ -30,3 +30,12 @@ test "a mistake in the history is reported with its line" {
   expect rows("{header}\nhttp://a/?x=1,2,f1\n") fails InvalidLine { line: 3, .. }
   expect rows("{header}http://a/,f1\n\nnonsense,f2\n") fails InvalidLine { line: 4, .. }
 }
+
+test "spaces, blank lines and other columns never stop a history from being read" {
+  text = each(
+    "address,fingerprint\n\"http://a/?x=1,2\",f\n  \n",
+    "fingerprint, address\nf, \"http://a/?x=1,2\"\n",
+    "address,note,fingerprint,note\n\"http://a/?x=1,2\",,f,\n",
+  )
+  expect rows(text) == ["http://a/?x=1,2 f"]
+}
