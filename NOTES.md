@@ -37,7 +37,8 @@
 - `together_with` also names an ignored parameter that's only escaped differently in a pair, or stands
   in another place. If two swap places, it names both.
 - Fingerprints are compared exactly, and can't be blank. Spaces around an address or a fingerprint,
-  blank lines and other columns of the history are passed over.
+  blank lines and other columns of the history are passed over. A header that names either
+  of the two columns twice is refused.
 - A site is the same whatever the case of its ASCII letters, the user name or the zeros before its
   port. Other letters, and all that follows a `%` in the host, have to be written alike.
 - An address needs a scheme and a host, and can't have a control character, or brackets around only

@@ -62,16 +62,37 @@ pub fn read_history(text: Str) -> List<Observation> {
   history
 }
 
+// csv.named_reader won't do, since it refuses a line of spaces, and other columns with one name.
 fn for_each_row(text: Str, handle: fn(Str, Str, Int) fails InvalidLine) {
-  var rows = csv.named_reader(text, ',')
-  address_column = find_column(rows.names, "address")
-  fingerprint_column = find_column(rows.names, "fingerprint")
-  while rows.next() {
+  strict = csv.repair(text, ',', csv.Leniency { trim_around_quotes: true })
+  var rows = csv.reader(strict, ',')
+  header = if next_row(edit rows) { copy rows.row } else { [] }
+  address_column = find_column(header, "address")
+  fingerprint_column = find_column(header, "fingerprint")
+  while next_row(edit rows) {
+    // This may be the only sign of an address that was split at a comma.
+    if rows.row.size != header.size {
+      fail csv.ParseError { line: rows.line, kind: :wrong_cell_count }
+    }
+
     handle(rows.row[address_column], rows.row[fingerprint_column], rows.line)
   }
 }
 
-fn find_column(names: [Text], wanted: Str) -> Int {
-  names.find_where(name => name.trim() == wanted)
+// Moves on to the next row that isn't a blank line, and returns false if there's none.
+fn next_row(edit rows: csv.Reader) -> Bool {
+  while rows.next() {
+    if rows.row.size > 1 or not rows.row[0].is_blank() { return true }
+  }
+
+  false
+}
+
+fn find_column(header: [Text], wanted: Str) -> Int {
+  if header.count(name => name.trim() == wanted) > 1 {
+    fail InvalidLine { line: 1, reason: "the header has more than one column named {wanted}" }
+  }
+
+  header.find_where(name => name.trim() == wanted)
     else fail InvalidLine { line: 1, reason: "the header has no column named {wanted}" }
 }

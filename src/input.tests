@@ -39,3 +39,10 @@ test "spaces, blank lines and other columns never stop a history from being read
   )
   expect rows(text) == ["http://a/?x=1,2 f"]
 }
+
+test "a header that leaves a doubt about which column is meant is refused" {
+  expect rows("address,fingerprint,{each("fingerprint", " fingerprint")}\n") fails InvalidLine {
+    line: 1,
+    reason: "the header has more than one column named fingerprint",
+  }
+}
