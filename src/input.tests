@@ -46,3 +46,9 @@ test "a header that leaves a doubt about which column is meant is refused" {
     reason: "the header has more than one column named fingerprint",
   }
 }
+
+test "the line that's named is the first with a mistake" {
+  (text, line) =
+    each(("address,fingerprint\nnonsense,f\nhttp://a/,\n", 2), ("\n\naddress,hash\n", 3))
+  expect rows(text) fails InvalidLine(e) and e.line == line
+}
