@@ -1,6 +1,6 @@
 // Writes a history in the ways that a curator's tools might, and reads it back.
 import ./corpus { Link }
-import ./input { read_history }
+import ./input { InvalidLine, read_history }
 
 table Padding | text: Str {
   tight       | ""
@@ -59,4 +59,30 @@ fn Sheet.text(self) -> Text {
 test "each address is read with its own fingerprint, in any layout" (sheet: Sheet) {
   expect read_history(sheet.text()).map(seen => (seen.address.text, seen.fingerprint))
     == sheet.rows.map(row => (row.link.text(), "{row.fingerprint}"))
+}
+
+type Mistake = invalid_address | blank_fingerprint | extra_cell | stray_quote
+
+fn Sheet.wrong_line(self, layout: Layout, mistake: Mistake) -> Text {
+  var cells = @extras.map(extra => extra.cell)
+  if mistake is :extra_cell { cells.push("more") }
+  match mistake {
+    :invalid_address => @line(layout, "nonsense", "f", cells)
+    :blank_fingerprint => @line(layout, "http://a/", "", cells)
+    :extra_cell => @line(layout, "http://a/", "f", cells)
+    :stray_quote => "\n".repeat(layout.gap.size) + "http://a/\"x,f\n"
+  }
+}
+
+test "the first of any mistakes is the one that's named" (
+  sheet: Sheet,
+  first: (Layout, Mistake),
+  later: List<(Layout, Mistake)>,
+) {
+  wrong = ([first] + later).map(((layout, mistake)) => sheet.wrong_line(layout, mistake)).join("")
+  expect read_history(sheet.text() + wrong) fails InvalidLine(e)
+    and e.line == sheet.text().count("\n") + first.0.gap.size + 1
+
+  expect read_history(sheet.text().replace("fingerprint", "hash") + wrong) fails InvalidLine(e)
+    and e.line == sheet.header.gap.size + 1
 }
