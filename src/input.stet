@@ -50,8 +50,15 @@ pub fn read_history(text: Str) -> List<Observation> {
 
     unsplit.add(address, line)
     fingerprints.push(fingerprint.trim())
-  }) catch csv.ParseError(e) {
-    fail InvalidLine { line: e.line, reason: "{e.kind.message()}" }
+  }) catch e {
+    _ = unsplit.split()  // An invalid address on an earlier line comes first.
+    fail match e {
+      InvalidLine(invalid) => invalid
+      csv.ParseError(invalid) => InvalidLine {
+        line: invalid.line,
+        reason: "{invalid.kind.message()}",
+      }
+    }
   }
 
   var history = List<Observation>()
@@ -67,8 +74,8 @@ fn for_each_row(text: Str, handle: fn(Str, Str, Int) fails InvalidLine) {
   strict = csv.repair(text, ',', csv.Leniency { trim_around_quotes: true })
   var rows = csv.reader(strict, ',')
   header = if next_row(edit rows) { copy rows.row } else { [] }
-  address_column = find_column(header, "address")
-  fingerprint_column = find_column(header, "fingerprint")
+  address_column = find_column(header, rows.line, "address")
+  fingerprint_column = find_column(header, rows.line, "fingerprint")
   while next_row(edit rows) {
     // This may be the only sign of an address that was split at a comma.
     if rows.row.size != header.size {
@@ -88,11 +95,11 @@ fn next_row(edit rows: csv.Reader) -> Bool {
   false
 }
 
-fn find_column(header: [Text], wanted: Str) -> Int {
+fn find_column(header: [Text], line: Int, wanted: Str) -> Int {
   if header.count(name => name.trim() == wanted) > 1 {
-    fail InvalidLine { line: 1, reason: "the header has more than one column named {wanted}" }
+    fail InvalidLine { line, reason: "the header has more than one column named {wanted}" }
   }
 
   header.find_where(name => name.trim() == wanted)
-    else fail InvalidLine { line: 1, reason: "the header has no column named {wanted}" }
+    else fail InvalidLine { line, reason: "the header has no column named {wanted}" }
 }
