@@ -29,11 +29,34 @@ Options is cli.Cli {
 // The ways that a run can fail. Each one holds the message for the user.
 type Failure = invalid_input(Text) | cannot_start(Text) | write_failed(Text)
 
-fn read_input<T: Owned>(file: cli.File, parse: fn(Str) -> T fails InvalidLine) -> T {
-  text = io.read_text(file.path()) catch e { fail Failure.cannot_start("{e}") }
-  parse(text) catch e {
-    fail Failure.invalid_input("{file}: line {e.line}: {e.reason}")
+fn read_history_file(file: cli.File) -> List<Observation> {
+  claim if succeeds {
+    any io.read_text(path, _) returned text {
+      path == file.path() and input.read_history(text) returned result
+    }
   }
+
+  text = read_file_text(file)
+  input.read_history(text) catch e { fail invalid_line(file, e) }
+}
+
+fn read_list_file(file: cli.File) -> List<Address> {
+  claim if succeeds {
+    any io.read_text(path, _) returned text {
+      path == file.path() and listing.is_read_from(text, result)
+    }
+  }
+
+  text = read_file_text(file)
+  input.read_list(text) catch e { fail invalid_line(file, e) }
+}
+
+fn read_file_text(file: cli.File) -> Text {
+  io.read_text(file.path()) catch e { fail Failure.cannot_start("{e}") }
+}
+
+fn invalid_line(file: cli.File, invalid: InvalidLine) -> Failure {
+  :invalid_input("{file}: line {invalid.line}: {invalid.reason}")
 }
 
 // Neither output may be an input, or the other output.
@@ -74,14 +97,15 @@ fn summary(findings: Findings, pruned: Pruned) -> Text {
 }
 
 fn run(options: Options) -> Text {
-  // What's written comes from the history and the list that were read, under the options given.
+  // What's written comes from the history and the list that were named, under the options given.
   claim before write_results(_, findings, pruned) {
     findings.rules.required == options.min_pairs
-      and any read_input<List<Observation>>(_, _) returned history {
-        findings.rules.history == history and any read_input<List<Address>>(_, _) returned list {
-          pruned
-            == prune.prune(findings.rules, if options.skip_collected { history } else { [] }, list)
-        }
+      and any read_history_file(file) returned history {
+        file == options.history and findings.rules.history == history
+      }
+      and any read_list_file(file) returned list {
+        collected = if options.skip_collected { findings.rules.history[..] } else { [] }
+        file == options.list and pruned == prune.prune(findings.rules, collected, list)
       }
   }
 
@@ -92,8 +116,8 @@ fn run(options: Options) -> Text {
     fail Failure.cannot_start("{e}")
   }
 
-  history = read_input(options.history, input.read_history)
-  list = read_input(options.list, input.read_list)
+  history = read_history_file(options.history)
+  list = read_list_file(options.list)
 
   findings = learn.learn(history, options.min_pairs)
   collected = if options.skip_collected { findings.rules.history[..] } else { [] }
