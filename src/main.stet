@@ -8,7 +8,7 @@ import ./address { Address, Observation }
 import ./input { InvalidLine }
 import ./learn { Findings }
 import ./listing
-import ./prune { Pruned }
+import ./prune { Pruned, Removal }
 import ./report
 import ./rules { RequiredPairs }
 
@@ -80,13 +80,26 @@ fn refuse_to_overwrite(output_name: Str, output: Path, file: cli.File) {
 
 // The report is saved first, so that no list is printed without the evidence for it.
 fn write_results(report_file: cli.File, findings: Findings, pruned: Pruned) {
-  claim before listing.print_list(list) { list == pruned.kept and io.save_or_print returned _ }
+  claim before listing.print_list(list) {
+    list == pruned.kept and save_report(report_file, findings, pruned.removed) returned _
+  }
+
   claim if succeeds {
     listing.print_list.calls.size == 1 and listing.print_list returned _
   }
 
-  io.save_or_print(report_file.path(), add => add(report.to_json(findings, pruned.removed)))
+  claim never uses Stdout except [listing.print_list, io.save_or_print]
+
+  save_report(report_file, findings, pruned.removed)
   listing.print_list(pruned.kept)
+}
+
+fn save_report(file: cli.File, findings: Findings, removed: [Removal]) {
+  claim if succeeds {
+    report.to_json(findings, removed) called and io.save_or_print(some(file.path()), _) returned _
+  }
+
+  io.save_or_print(file.path(), add => add(report.to_json(findings, removed)))
 }
 
 fn summary(findings: Findings, pruned: Pruned) -> Text {
@@ -98,8 +111,9 @@ fn summary(findings: Findings, pruned: Pruned) -> Text {
 
 fn run(options: Options) -> Text {
   // What's written comes from the history and the list that were named, under the options given.
-  claim before write_results(_, findings, pruned) {
-    findings.rules.required == options.min_pairs
+  claim before write_results(report_file, findings, pruned) {
+    report_file == options.report
+      and findings.rules.required == options.min_pairs
       and any read_history_file(file) returned history {
         file == options.history and findings.rules.history == history
       }
@@ -136,6 +150,8 @@ fn finish(exit_code: u8, message: Str) -> u8 {
 }
 
 fn main() -> u8 {
+  claim never uses Stdout except [run, cli.read, cli.report]  // Those two print the help.
+
   options = cli.read<Options>("query-params") catch e { return cli.report(e) }
   message = run(options) catch failure {
     return match failure {

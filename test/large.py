@@ -45,7 +45,9 @@ others = [f"https://site0.example/?session={n}" for n in range(articles)]
 assert run(firsts + repeats + others) == firsts + others
 
 with open("report.json") as file:
-    rules = [(rule["site"], rule["parameter"]) for rule in json.load(file)["rules"]]
+    report = json.load(file)
+assert [(each["address"], each["duplicate_of"]) for each in report["removed"]] == list(zip(repeats, firsts))
+rules = [(rule["site"], rule["parameter"]) for rule in report["rules"]]
 assert rules == [("https://blog.example", tag) for tag in tags] + [
     ("https://home.example", "session"),
     ("https://news.example", "session"),
