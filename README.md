@@ -11,7 +11,8 @@ program. It has the Python that splits the addresses with `urllib.parse`.
 In the example, news.example ignores `session`, but on senate.example it picks the document.
 blog.example ignores `utm_source` and `utm_medium`, which only ever change together.
 
-- **The history** is CSV with the columns `address` and `fingerprint`. Quote an address that has a comma.
+- **The history** is CSV with the columns `address` and `fingerprint`. Quote an address that has a comma
+  or a quote, and double the quotes inside it.
 - **The list** has one address on each line. The first address of each document is printed, as written.
 - **`--min-pairs N`** is the number of supporting pairs that a rule needs, 3 by default.
 - **`--skip-collected`** also leaves out the documents that the history already has.
@@ -21,8 +22,11 @@ blog.example ignores `utm_source` and `utm_medium`, which only ever change toget
   parameter that was judged alone. `removed` has each pruned address and the one that stands for it.
 
 It exits with 1 for a mistake in an input, whose line it names, with 2 for a wrong option or a file
-that can't be read as UTF-8, and with 3 if output was lost. A million past addresses and a list of
-600,000 took about 40 seconds, and 1.2 GB besides Python's own.
+that can't be read as UTF-8, with 3 if output was lost, and with 141 if the list's reader went away.
+
+A million past addresses and a list of 600,000 took 40 to 55 seconds, and 1.2 GB besides Python's own.
+The time for a past address grows with the square of its number of different parameters: one with
+2,000 took 0.3 seconds, and one with 16,000 took 21.
 
 ## How it learns
 A rule says that one site ignores one parameter. A *supporting pair* is two past addresses with the
@@ -32,7 +36,8 @@ rules would merge, and one is enough to reject a rule.
 
 Each parameter is tried alone, then on top of the rules so far, and then together with the others that
 lack pairs. The rules are only as good as the history: if it shows `page=1` to be the same as no
-`page`, and never shows `page=2`, then `page` looks ignored. `rules` and `removed` are worth a look.
+`page`, and never shows `page=2`, then `page` looks ignored. One error page under many article
+numbers can do the same to `id`. `rules` and `removed` are worth a look.
 
 ## What's proved
 - The shorter list has exactly the first address of each document, in the list's order and as written,
@@ -45,10 +50,12 @@ lack pairs. The rules are only as good as the history: if it shows `page=1` to b
   names decode to the same bytes.
 - The printed list reads back as the same addresses. Pruning that with the same rules and options
   prints the same bytes.
-- A run that succeeds prints that list once, after it has saved the report, and under the options given.
+- A run that succeeds prints that list once, for the files and the options given, after it has made the
+  report from the same rules and removals and saved to the `--report` file.
 
-The proofs start from the list's text and the history's rows, and end at the printed list and at the
-rules and removals that the report is made from. They don't say that Python accepts an address.
+The proofs start from the text of the list's file and the rows read from the history's. They end at the
+printed list, and at the rules and removals that the report is made from. They don't say that Python
+accepts an address.
 
 ## What's checked on every run
 A failed check would be a bug, and stops the run before anything is written. It's proved that nothing
@@ -66,5 +73,7 @@ The generated histories and lists have escapes, ports, fragments, empty pieces a
   generated histories, and the printed list with what its rules give.
 - That a second run on the same history learns the same rules.
 - Which addresses are refused, and that the others pass the check on Python's parts.
-- Reading the history's CSV, which file is read as which, the messages and exit codes, and that the
-  report is replaced all at once.
+- Reading the history's CSV, in generated layouts and with generated mistakes.
+- That neither output overwrites an input or the other output, and that the report is replaced all at
+  once.
+- The messages and exit codes.
