@@ -1,4 +1,5 @@
 // These tests run the real main on a simulated machine.
+import json
 import server/scenarios {
   CommandResult, check_all_or_nothing, read_file, run_command, start_command, write_file,
 }
@@ -89,5 +90,81 @@ test "a reader that goes away ends the tool with 141" with scenarios {
     process = start_command(usual)
     process.close_output()
     expect process.wait_for_exit(1m) == 141
+  })
+}
+
+// Returns the addresses that a run keeps. These, the list's and the rows leave out the site.
+fn kept(rows: [Text], list: [Text], options: Str = "") -> List<Text> {
+  site = "https://a.example/"
+  write_file("history", "address,fingerprint\n" + rows.map(row => "{site}{row}\n").join(""))
+  write_file("list", list.map(line => "{site}{line}\n").join(""))
+  outcome = run_command("{usual} {options}".trim())
+  expect outcome.exit_code == 0
+  outcome.stdout.lines().map(line => line.strip_prefix(site) else panic("it's from the list"))
+}
+
+const denied: List<Text> = List.filled_by(6, n => "read?id={n + 1},denied")
+const articles: List<Text> = ["read?id=100", "read?id=101"]
+
+test "one error page under many numbers costs no article" with scenarios {
+  with_tool(() => {
+    expect kept(denied, articles) == articles
+    expect read_file("report")
+      == json.pretty(
+        [
+          `{"required_pairs":3,"rules":[],"rejected":[{"reason":"too_few_pairs",`,
+          `"site":"https://a.example","parameter":"id","supporting_pairs":1}],"removed":[]}`,
+        ].join("")
+      ) + "\n"
+
+    list: List<Text> = ["read?id=100", "read?id=3", "read?id=101", "read?id=100"]
+    expect kept(denied, list, "--skip-collected") == articles
+  })
+}
+
+test "an error page counts once, on however many paths it was" with scenarios {
+  rows: List<Text> = [
+    "read?id=1,denied", "read?id=2,denied", "print?id=1,denied", "print?id=2,denied",
+    "talk?id=1,denied", "talk?id=2,denied",
+  ]
+  with_tool(() => { expect kept(rows, articles, "--min-pairs 2") == articles })
+}
+
+test "an error page counts once for a group" with scenarios {
+  rows = List.filled_by(6, n => "read?id={n + 1}&sid=s{n + 1},denied")
+  list: List<Text> = ["read?id=100&sid=x", "read?id=101&sid=y"]
+  with_tool(() => { expect kept(rows, list) == list })
+}
+
+test "two documents are two pairs, however often they were visited" with scenarios {
+  rows = ["tea", "jam"].flat_map(page => List.filled_by(4, n => "{page}?sid={n + 1},{page}"))
+  list: List<Text> = ["figs?sid=8", "figs?sid=9"]
+  with_tool(() => {
+    expect kept(rows, list) == list
+    expect kept(rows, list, "--min-pairs 2") == ["figs?sid=8"]
+  })
+}
+
+test "a site with an error page still gets the rules that its documents support" with scenarios {
+  rows = ["tea", "jam", "rye"].flat_map(page => [
+    "{page}?utm_source=1&utm_medium=1&sid=1,{page}",
+    "{page}?utm_source=2&utm_medium=2&sid=1,{page}",
+    "{page}?utm_source=1&utm_medium=1&sid=2,{page}",
+  ])
+  list: List<Text> = [
+    "read?id=100", "read?id=100&sid=7", "read?id=101&sid=7",
+    "read?id=101&utm_source=5&utm_medium=5",
+  ]
+  with_tool(() => {
+    expect kept(rows + denied, list) == ["read?id=100", "read?id=101&sid=7"]
+  })
+}
+
+test "of two that are unsafe together, the one with more documents wins" with scenarios {
+  rows = List.filled_by(6, n => "a?x={n + 1},a")
+    + ["b?y=1,b", "b?y=2,b", "c?y=1,c", "c?y=2,c", "d?x=1,one", "d?y=1,two"]
+  list: List<Text> = ["e?x=1", "e?x=2", "f?y=1", "f?y=2"]
+  with_tool(() => {
+    expect kept(rows, list, "--min-pairs 1") == ["e?x=1", "e?x=2", "f?y=1"]
   })
 }
