@@ -41,6 +41,7 @@ pub spec fn every_rule_is_supported(
       pairs.size >= required
         and every pair in pairs { supports(by_site, history, pair, site, name) }
         and share_no_address(history, pairs)
+        and pairs.all_distinct(pair => fingerprint_at(history, pair.first))
     }
   }
 }
@@ -80,6 +81,10 @@ pub spec fn text_at(history: [Observation], position: Int) -> Str {
   if history.get(position) is some(seen) { seen.address.text } else { "" }
 }
 
+pub spec fn fingerprint_at(history: [Observation], position: Int) -> Str {
+  if history.get(position) is some(seen) { seen.fingerprint } else { "" }
+}
+
 // Returns none if the proposal breaks one of the claims on Rules.
 pub fn Rules.adopt(
   take history: List<Observation>,
@@ -105,6 +110,27 @@ pub proof fn sites_without_rules_are_left_alone(rules: Rules, a: Address, b: Add
     prove pieces_in(a.text) == rules.identity(a).parameters
     prove pieces_in(b.text) == rules.identity(b).parameters
     parts_settle_the_address(a.text, b.text)
+  }
+}
+
+// A few pages never cost a site a parameter, however many addresses gave them. If `documents` has
+// all that the site gave for addresses with this parameter, a rule needs the required number of
+// them.
+pub proof fn few_documents_make_no_rule(rules: Rules, site: Str, name: Str, documents: [Str]) {
+  require every seen in rules.history {
+    if site_in(seen.address.text) == site and values_in(seen.address.text, name).size > 0 {
+      documents.has(seen.fingerprint)
+    }
+  }
+
+  claim if rules.by_site.has(site) and rules.by_site[site].has(name) {
+    documents.size >= rules.required
+  } by {
+    pigeonhole(
+      rules.by_site[site][name],
+      pair => fingerprint_at(rules.history, pair.first),
+      documents,
+    )
   }
 }
 
