@@ -103,6 +103,9 @@ fn with_variants(take links: List<Link>, variants: [Variant]) -> List<Link> {
   links
 }
 
+// Where every fetch gave the same error page: on all of a site's paths, or on a path of all sites.
+pub type Denied = site(Site) | page(Bool)
+
 // A document depends only on the parameters that `matter`, until it's revised. Each parameter in a
 // query brings its `companion` along, so that some only ever change together.
 pub data Corpus {
@@ -111,6 +114,12 @@ pub data Corpus {
   matter: List<Name>,
   companion: Name?,
   revised: List<PlainLink>,
+  denied: Denied?,
+}
+
+fn Corpus.fingerprint(self, link: Link) -> Text {
+  if @denied == Denied.site(link.site) or @denied == Denied.page(link.page) { return "denied" }
+  link.without(Name.all.filter(name => not @matter.has(name))).text()
 }
 
 pub fn Corpus.visits(self) -> List<Visit> {
@@ -124,11 +133,7 @@ pub fn Corpus.visits(self) -> List<Visit> {
     link
   })
 
-  irrelevant = Name.all.filter(name => not @matter.has(name))
-  visits = with_variants(links, @variants)
-    .map(link => { Visit { link, fingerprint: link.without(irrelevant).text() } })
-
-  visits
+  with_variants(links, @variants).map(link => Visit { link, fingerprint: @fingerprint(link) })
     + @revised.first_items(1).map(plain => Visit { link: plain.link(), fingerprint: "revised" })
 }
 

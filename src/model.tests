@@ -22,22 +22,10 @@ pub fn is_pair(a: Visit, b: Visit, ignored: [Name], name: Name) -> Bool {
     and a.link.values(name) != b.link.values(name)
 }
 
-// Counts the most pairs that share no address, by pairing off the two with the fewest partners
-// left.
+// Counts the documents that have a supporting pair.
 pub fn support(visits: [Visit], ignored: [Name], name: Name) -> Int {
-  distinct = Set.of(visits).keys()
-  all_at = List.filled_by(distinct.size, at => at)
-  var partners = distinct.map(a => all_at.filter(at => is_pair(a, distinct[at], ignored, name)))
-  var pairs = 0
-  loop {
-    usable = all_at.filter(at => not partners[at].is_empty())
-    first = usable.min_by(at => partners[at].size) else return pairs
-    second = partners[first].min_by(at => partners[at].size) else panic("it has a partner")
-    partners[first].clear()
-    partners[second].clear()
-    for edit others in partners { others.retain(at => at != first and at != second) }
-    pairs += 1
-  }
+  paired = visits.filter(a => visits.any(b => is_pair(a, b, ignored, name)))
+  Set.of(paired.map(visit => visit.fingerprint)).size
 }
 
 pub fn learn_from(visits: [Visit], required: Required) -> Findings {
@@ -84,6 +72,19 @@ test "the rules are safe and supported, and none could be added" (
     }
 
     if is_safe(visits, widest) { expect ignored == widest }
+  }
+}
+
+test "the best supported parameter that's safe alone is ignored, whatever it clashes with" (
+  corpus: Corpus,
+) {
+  findings = learn_from(corpus.visits(), 1)
+  for site in Site.all {
+    visits = corpus.visits().filter(visit => visit.link.site == site)
+    usable = Name.all.filter(name => is_safe(visits, [name]) and support(visits, [name], name) > 0)
+    if usable.min_by(name => (-support(visits, [name], name), name.key)) is some(best) {
+      expect ignored_on(findings, site).has(best)
+    }
   }
 }
 

@@ -129,6 +129,15 @@ test "each parameter in the history is reported once, and no other" (
   expect report.required_pairs == required
 }
 
+test "the order of the history's rows, and repeats, make no difference to the report" (
+  corpus: Corpus,
+  required: Required,
+) {
+  visits = corpus.visits()
+  expect generated_report(visits.reversed() + visits, required)
+    == generated_report(visits, required)
+}
+
 test "a rule's evidence, count and together_with are true of the history" (
   corpus: Corpus,
   required: Required,
@@ -146,6 +155,7 @@ test "a rule's evidence, count and together_with are true of the history" (
     expect pairs.size == required and rule.supporting_pairs >= required
     expect Set.of(pairs.map(((a, _)) => a.link) + pairs.map(((_, b)) => b.link)).size
       == 2 * required
+    expect Set.of(pairs.map(((a, _)) => a.fingerprint)).size == required
     expect pairs.all(((a, b)) => is_pair(a, b, others + [name], name))
     if rule.supporting_pairs == required {
       expect others.all(other => pairs.any(((a, b)) => not is_alike(a, b, other)))
