@@ -19,19 +19,18 @@ pub fn find_conflict(history: [Observation], members: [Size]) -> Pair? {
   }
 }
 
-// Makes as many pairs as it can that differ in this parameter, using no member twice.
-pub fn pair_up(history: [Observation], members: [Size], name: Str) -> List<Pair> {
-  if members.size < 2 { return [] }
-  var by_value = members.group_by(at => history[at].address.values_of(name)).values()
-  by_value.sort_by(alike => -alike.size)
+// Returns two of these observations that differ in this parameter, if any do.
+pub fn find_pair(history: [Observation], members: [Size], name: Str) -> Pair? {
+  if members.size < 2 { return none }
+  first = members[0]
+  values = history[first].address.values_of(name)
+  second = try members[1..].first_where(at => history[at].address.values_of(name) != values)
+  Pair { first, second }
+}
 
-  // With like values side by side, members that are this far apart always differ.
-  lined_up = by_value.flat_map(alike => alike)
-  distance = max(by_value[0].size, members.size.ceil_div(2))
-  List.filled_by(members.size - distance, at => Pair {
-    first: lined_up[at],
-    second: lined_up[at + distance],
-  })
+// One document is one piece of evidence, so only the first pair with each fingerprint counts.
+pub fn one_per_document(history: [Observation], pairs: [Pair]) -> List<Pair> {
+  pairs.group_by(pair => history[pair.first].fingerprint).map((_, alike) => alike[0])
 }
 
 // Returns the members that have each parameter.
@@ -62,12 +61,14 @@ pub fn joint_support(
     for name, holders in holders_by_name(history, alike) {
       if not is_ignored(name) { continue }
 
-      // Each holder needs one partner at most, and this much of the group has enough of them.
-      others = alike.first_items(2 * holders.size)
-        .filter(at => history[at].address.values_of(name).is_empty())
-      support.get_or_insert(name, []).append(pair_up(history, holders + others, name))
+      // If any of the group lacks the parameter, so does one of these.
+      partners = alike.first_items(holders.size + 1)
+      if find_pair(history, holders + partners, name) is some(pair) {
+        support.get_or_insert(name, []).push(pair)
+      }
     }
   }
 
+  for _, edit pairs in support { pairs = one_per_document(history, pairs) }
   support
 }

@@ -13,25 +13,13 @@ test "a conflict is found exactly when there is one" (rows: List<(Small, Small)>
   }
 }
 
-// Pairs off the two commonest values again and again, which makes the most pairs.
-fn most_pairs(values: [Small]) -> Int {
-  var left = List.filled_by(3, value => values.count(each => each == value)), pairs = 0
-  loop {
-    left.sort()
-    if left[1] == 0 { return pairs }
-    left[1] -= 1
-    left[2] -= 1
-    pairs += 1
-  }
-}
-
-test "members are paired up as far as they can be, and none twice" (values: List<Small>) {
+test "a pair is found exactly when there is one" (values: List<Small>) {
   history = history_of(values.map(value => "http://a/?s={value},f"))
-  pairs = pair_up(history, positions(history), "s")
-  expect pairs.size == most_pairs(values)
-  expect pairs.all(pair => values[pair.first] != values[pair.second])
-  expect Set.of(pairs.map(pair => pair.first) + pairs.map(pair => pair.second)).size
-    == 2 * pairs.size
+  if find_pair(history, positions(history), "s") is some(pair) {
+    expect values[pair.first] != values[pair.second]
+  } else {
+    expect Set.of(values).size <= 1
+  }
 }
 
 test "an address that repeats a parameter holds it once" {

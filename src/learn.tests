@@ -26,7 +26,7 @@ test "a tracking tag is ignored and an article's number isn't" {
 }
 
 test "one counterexample outweighs any support" {
-  rows = List.filled_by(50, n => "?s={n},one")
+  rows = List.filled_by(50, n => "{n / 2}?s={n},page {n / 2}")
   expect verdicts(rows) == "s ignored on 25"
   expect verdicts(rows + ["other?s=1,two", "other?s=2,three"]) == "s conflicts"
 }
@@ -40,8 +40,28 @@ test "a blank or repeated parameter is evidence like any other" {
 test "repeated rows, a respelled value and one odd address don't add up to support" {
   expect verdicts(["?s=1,f", "?s=2,f", "?s=1,f", "?s=2,f"], required: 2) == "s has only 1"
   expect verdicts(["?q=a+b,f", "?q=a%20b,f"]) == "q has only 0"
-  expect verdicts(List.filled_by(9, n => "?s={n},f") + ["?s=0&print=1,f"], required: 2)
+
+  rows = List.filled_by(9, n => "{n % 4}?s={n},page {n % 4}")
+  expect verdicts(rows + ["0?s=0&print=1,page 0"], required: 2)
     == "s ignored on 4, print has only 1"
+}
+
+test "a document counts once on top of other rules, and again for each parameter" {
+  rows: List<Text> = ["a?s=1,a", "a?s=2,a", "b?s=1,b", "b?s=2,b"]
+  denied = List.filled_by(6, n => "read?id={n}&s={n},denied")
+  expect verdicts(rows + denied, required: 2) == "s ignored on 2, id has only 1"
+  expect verdicts(rows + ["a?s=3&tag=x,a", "b?s=3&tag=x,b"], required: 2)
+    == "s ignored on 2, tag ignored on 2"
+}
+
+test "a document counts again on another site" {
+  rows = ["a", "b"].flat_map(host => ["http://{host}/?s=1,f", "http://{host}/?s=2,f"])
+  expect learn(history_of(rows), 1).rules.by_site.keys() == ["http://a", "http://b"]
+}
+
+test "an error page that has been counted can still be in a conflict" {
+  rows: List<Text> = ["a?id=1,denied", "a?id=2,denied", "b?id=1,denied", "b?id=2,two"]
+  expect verdicts(rows) == "id conflicts"
 }
 
 test "an address whose document changed is a conflict only if it would be merged" {

@@ -1,7 +1,7 @@
 // One site's observations, grouped by the parameters that are ignored so far. Trying one more looks
 // only at the addresses that have it, so a site may have any number of rare parameters.
 import ./address { Identity, Observation }
-import ./evidence { find_conflict, pair_up }
+import ./evidence { find_conflict, find_pair, one_per_document }
 import ./rules { Pair }
 
 // No group has a conflict, so each is all one document or all one address.
@@ -25,10 +25,10 @@ pub fn Merging.trial(self, name: Str, holders: [Size]) -> Trial {
   for identity, arrivals in @regroup(name, holders) {
     members = @with_residents(identity, arrivals)
     if find_conflict(@history, members) is some(pair) { return :conflict(pair) }
-    pairs.append(pair_up(@history, members, name))
+    if find_pair(@history, members, name) is some(pair) { pairs.push(pair) }
   }
 
-  :safe(pairs)
+  :safe(one_per_document(@history, pairs))
 }
 
 // Ignores this parameter too, unless that would make a conflict, which it then returns.
@@ -48,13 +48,11 @@ fn Merging.regroup(self, name: Str, holders: [Size]) -> Map<Identity, List<Size>
   holders.group_by(at => @history[at].address.identity(each => each == name or @ignored.has(each)))
 }
 
-// Adds as much of the group that they'd join as can matter. Each arrival needs one partner at most,
-// and since that group has no conflict, any two of it show all that an arrival could conflict with.
+// Adds as much of the group that they'd join as can matter. One of it is enough for a pair, and
+// since that group has no conflict, any two of it show all that an arrival could conflict with.
 fn Merging.with_residents(self, identity: Identity, arrivals: [Size]) -> List<Size> {
   var members = List<Size>()
-  if @groups.get(identity) is some(residents) {
-    members.extend(residents.first_items(arrivals.size + 1))
-  }
+  if @groups.get(identity) is some(residents) { members.extend(residents.first_items(2)) }
 
   members.extend(arrivals)
   members

@@ -198,8 +198,11 @@ fn are_supporting(
   }
 
   claim if result { share_no_address(history, pairs) }
+  claim if result {
+    pairs.all_distinct(pair => fingerprint_at(history, pair.first))
+  }
 
-  var used = Set<Text>()
+  var used = Set<Text>(), documents = Set<Text>()
   for index, pair in pairs {
     invariant every done in pairs[..index] { supports(by_site, history, done, site, name) }
     invariant every done in pairs[..index] {
@@ -207,6 +210,8 @@ fn are_supporting(
     }
 
     invariant share_no_address(history, pairs[..index])
+    invariant every done in pairs[..index] { documents.has(fingerprint_at(history, done.first)) }
+    invariant pairs[..index].all_distinct(done => fingerprint_at(history, done.first))
 
     a = history.get(pair.first) else return false
     b = history.get(pair.second) else return false
@@ -214,6 +219,7 @@ fn are_supporting(
     if a.address.values_of(name) == b.address.values_of(name) { return false }
     if identity_under(by_site, a.address) != identity_under(by_site, b.address) { return false }
     if not used.add(a.address.text) or not used.add(b.address.text) { return false }
+    if not documents.add(a.fingerprint) { return false }
   }
 
   true

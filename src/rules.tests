@@ -48,7 +48,9 @@ fn is_adopted(rows: [Text], pairs: [(Size, Size)], required: RequiredPairs = 1) 
   Rules.adopt(history_of(rows), required, by_site) is not none
 }
 
-const sessions: List<Text> = ["http://a/?s=1,f", "http://a/?s=2,f", "http://a/?s=,f", "http://a/,f"]
+const sessions: List<Text> = [
+  "http://a/?s=1,f", "http://a/?s=2,f", "http://a/x?s=,g", "http://a/x,g",
+]
 
 test "a rule needs the required number of pairs, and no counterexample" {
   expect is_adopted(sessions, [(0, 1), (2, 3)], required: 2)
@@ -56,8 +58,14 @@ test "a rule needs the required number of pairs, and no counterexample" {
   expect not is_adopted(sessions + ["http://a/?s=3,other"], [(0, 1), (2, 3)], required: 2)
 }
 
+test "no document counts twice, even on two paths" {
+  rows = sessions.map(row => row.replace(",g", ",f"))
+  expect is_adopted(rows, [(0, 1)])
+  expect not is_adopted(rows, [(0, 1), (2, 3)], required: each(1, 2))
+}
+
 test "no address counts twice, even if it was observed twice" {
-  expect not is_adopted(sessions, [(0, 1), (1, 2)], required: 2)
+  expect not is_adopted(sessions + ["http://a/?s=,f"], [(0, 1), (1, 4)], required: 2)
   expect not is_adopted(sessions + sessions, [(0, 1), (4, 5)], required: 2)
 }
 

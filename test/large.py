@@ -21,8 +21,14 @@ def history():
         # One document under very many addresses, and as many parameters that are seen just once.
         yield f"https://home.example/?session={n}", "home"
         yield f"https://home.example/?session={n}&{n}", "home"
+        # One error page for every article.
+        yield f"https://closed.example/?id={n}", "denied"
         # Very many sites.
         yield f"https://site{n}.example/?page=1", "first"
+    # The other documents that home.example's rule needs.
+    for page in ["about", "contact"]:
+        yield f"https://home.example/{page}", page
+        yield f"https://home.example/{page}?session=0", page
     # Many tags that only change together.
     for n in range(articles // 20):
         yield f"https://blog.example/{n // 2}?" + "&".join(f"{tag}={n}" for tag in tags), f"post {n // 2}"
@@ -42,6 +48,7 @@ with open("history.csv", "w") as file:
 firsts = [f"https://news.example/index.php?session=c&id={n}" for n in range(articles)]
 repeats = [f"https://news.example/index.php?id={n}&session=d" for n in range(articles)]
 others = [f"https://site0.example/?session={n}" for n in range(articles)]
+others += [f"https://closed.example/?id={articles + n}" for n in range(articles)]
 assert run(firsts + repeats + others) == firsts + others
 
 with open("report.json") as file:
