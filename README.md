@@ -14,7 +14,8 @@ blog.example ignores `utm_source` and `utm_medium`, which only ever change toget
 - **The history** is CSV with the columns `address` and `fingerprint`. Quote an address that has a comma
   or a quote, and double the quotes inside it.
 - **The list** has one address on each line. The first address of each document is printed, as written.
-- **`--min-pairs N`** is the number of supporting pairs that a rule needs, 3 by default.
+- **`--min-pairs N`** is the number of supporting pairs that a rule needs, 3 by default. Each has to
+  come from a different document.
 - **`--skip-collected`** also leaves out the documents that the history already has.
 - **The report** is JSON. `rules` has each rule's count of pairs, and N of them as its `evidence`.
   `rejected` has every other parameter in the history, with a `conflict` or `too_few_pairs`.
@@ -31,13 +32,20 @@ The time for a past address grows with the square of its number of different par
 ## How it learns
 A rule says that one site ignores one parameter. A *supporting pair* is two past addresses with the
 same fingerprint that differ in that parameter, and otherwise only in ones that the site also ignores.
-No address counts twice for a rule. A *conflict* is two addresses with different fingerprints that the
-rules would merge, and one is enough to reject a rule.
+One document is one piece of evidence: a fingerprint gives a rule one pair at most, however many
+addresses or paths had it, and the report counts in the same way. So one much-visited page teaches
+nothing, unless you pass `--min-pairs 1`. A *conflict* is two addresses with different fingerprints that
+the rules would merge, and one is enough to reject a rule.
 
 Each parameter is tried alone, then on top of the rules so far, and then together with the others that
-lack pairs. The rules are only as good as the history: if it shows `page=1` to be the same as no
-`page`, and never shows `page=2`, then `page` looks ignored. One error page under many article
-numbers can do the same to `id`. `rules` and `removed` are worth a look.
+lack pairs. The rules are only as good as the history, so `rules` and `removed` are worth a look.
+- If the history shows `page=1` to be the same as no `page`, and never shows `page=2`, then `page` looks
+  ignored.
+- Error pages aren't recognized, and each counts as a document. A site with as many different error
+  pages as the required pairs can still mislead: if each came under several article numbers, `id` looks
+  ignored.
+- Where two parameters are each safe to ignore but not both, the one with more pairs wins, and then the
+  first by name. That choice is a guess, and a wrong one loses documents.
 
 ## What's proved
 - The shorter list has exactly the first address of each document, in the list's order and as written,
@@ -61,17 +69,21 @@ accepts an address.
 A failed check would be a bug, and stops the run before anything is written. It's proved that nothing
 that breaks these gets past the checks.
 - The adopted rules, taken together, merge no two observed addresses with different fingerprints.
-- Every rule has the required number of supporting pairs, on its own site and with no address in two.
+- Every rule has the required number of supporting pairs, on its own site and with no fingerprint or
+  address in two. So a parameter that was seen with fewer documents than that is never ignored.
 - The parts that Python gives join up to exactly the address that it was given. The site, the fragment,
   and each parameter's bounds, name and value are what the text says, as src/syntax.stet defines them.
 
 ## What's only tested
-The generated histories and lists have escapes, ports, fragments, empty pieces and reordered parameters.
+The generated histories and lists have escapes, ports, fragments, empty pieces, reordered parameters and
+error pages.
 - That the search finds rules. Against a slow model, it leaves out no parameter that could be added by
   itself, and gives true reasons for its rejections. Where there are conflicts, it may miss a group.
+- Which of two parameters wins, where they aren't safe together.
 - The report as it's saved. Its evidence, counts, `together_with` and removals are compared with
   generated histories, and the printed list with what its rules give.
-- That a second run on the same history learns the same rules.
+- That a second run on the same history learns the same rules, and that the order of its rows makes no
+  difference to the rules, the rejections or their evidence.
 - Which addresses are refused, and that the others pass the check on Python's parts.
 - Reading the history's CSV, in generated layouts and with generated mistakes.
 - That neither output overwrites an input or the other output, and that the report is replaced all at

@@ -30,6 +30,7 @@ test site {
   "http://a:/"                 => "http://a"
   "http://a:0"                 => "http://a:0"
   "http://b:1@c@A/@d"          => "http://a"
+  "http://a\\@b/"              => "http://b"
   "http://a?@b"                => "http://a"
   "http://a#@b"                => "http://a"
   "http://[FE80::1%25Eth0]:1/" => "http://[fe80::1%25Eth0]:1"
