@@ -2,6 +2,7 @@
 
 ## Rules that must always hold
 1. The adopted rules, taken together, never merge two observed addresses with different fingerprints.
+   On an exception, only firm rules merge addresses, even ones that the history never saw.
 2. No rule is adopted unless as many different documents support it as the pairs that I asked for.
 3. A rule applies only to its own site.
 4. Applying the rules twice gives exactly the same list as applying them once.
@@ -10,6 +11,10 @@
 6. The shorter list holds only addresses that I wrote, as I wrote them, with their blank and repeated
    parameters. It has the first address of each document, in my order.
 7. What the report shows me, with every count and every pair, is true of my history and my list.
+8. `--pairs-per-exception N` only shortens my list: two addresses that merge without it also merge with
+   it.
+9. Every soft rule has both the required pairs and N pairs for each exception against it, with all of its
+   site's final rules in force. None of those pairs comes from an exception.
 
 ## Other rules that a user would notice
 - The order of the history's rows, and repeated rows, make no difference to the rules or their evidence.
@@ -22,10 +27,12 @@
   first by name.
 - On a site with conflicts, a group may be missed. Its duplicates then stay on the list.
 - A document that the history already has stays on the list, unless `--skip-collected` is passed.
-- A rule covers every path on its site, whichever paths its evidence came from.
+- A rule covers every path on its site, whichever paths its evidence came from, except that a soft rule
+  doesn't apply on an exception.
 - A parameter that was learned as part of a group is also ignored where it appears without the others.
 - An address that was observed with two fingerprints conflicts with any other observed address that a
-  rule would merge it with. By itself, it blocks no rule, and it's pruned like any other.
+  rule would merge it with. By itself, it blocks no rule and makes no exception, and it's pruned like any
+  other.
 - Only whole query parameters, between `&`s, are ever ignored. Addresses stay apart if they differ in
   their path (even by a `;jsessionid=`), fragment, letter case, escapes or the order of their other
   parameters.
@@ -33,8 +40,18 @@
   case-sensitive, and the report shows them percent-encoded. An empty piece, as in `?a&&b`, is named "",
   and so is one like `=1`.
 - Two spellings of one value, such as `a+b` and `a%20b`, or `x` and `x=`, aren't a supporting pair.
-- A rule's count of pairs is the one on which it was adopted. A rejection's is what the parameter would
-  have on top of the site's rules, so a group that failed shows as parameters with too few pairs.
+- A firm rule's count of pairs is the one on which it was adopted. A rejection's is what the parameter
+  would have on top of the site's firm rules, so a group that failed shows as parameters with too few
+  pairs. A soft rule's counts are those under the final rules.
+- A parameter with a soft rule leaves `rejected`. The other entries there, and `rules`, are the same with
+  and without `--pairs-per-exception`.
+- An exception counts once against each soft rule whose parameter's values, or presence, differ among its
+  observed addresses. If those differ only in a parameter's escapes or place, it counts against none.
+- A document with a pair on an exception still counts for a soft rule, if it has a pair on another page.
+- No parameter is left out that could be added by itself as a soft rule. One is refused if it would make
+  another soft rule fall short.
+- Tags that always change together get soft rules despite a changed page, also where another parameter
+  picks the article.
 - `together_with` also names an ignored parameter that's only escaped differently in a pair, or stands
   in another place. If two swap places, it names both.
 - Fingerprints are compared exactly, and can't be blank. Spaces around an address or a fingerprint,
