@@ -1,5 +1,7 @@
 // The adopted rules. A search proposes them, and they're checked here against the whole history, so
 // the search needs no proof.
+part soft_rules
+
 import ./address { Address, Identity, Observation }
 import ./syntax { parts_settle_the_address, pieces_in, site_in, values_in }
 
@@ -15,17 +17,25 @@ pub type Proposal = Map<Text, Map<Text, List<Pair>>>
 pub type Rules {
   pub readonly history: List<Observation>,
   pub readonly required: RequiredPairs,
-  pub readonly by_site: Proposal,
+  pub readonly by_site: Proposal,  // the firm rules
+  pub readonly soft: SoftRules,
 }
-  claim never_merges_different_documents(@by_site, @history)
+  claim never_merges_different_documents(@by_site, @soft, @history)
   claim every_rule_is_supported(@by_site, @history, @required)
+  claim exceptions_are_real(@by_site, @soft, @history)
+  claim every_soft_rule_is_supported(@by_site, @soft, @history, @required)
+  claim every_exception_is_counted(@by_site, @soft, @history)
 
 // Two observed addresses with different fingerprints never have the same identity.
-pub spec fn never_merges_different_documents(by_site: Proposal, history: [Observation]) -> Bool {
+pub spec fn never_merges_different_documents(
+  by_site: Proposal,
+  soft: SoftRules,
+  history: [Observation],
+) -> Bool {
   every a in history {
     every b in history {
       if a.address.text != b.address.text and a.fingerprint != b.fingerprint {
-        identity_under(by_site, a.address) != identity_under(by_site, b.address)
+        identity_under(by_site, soft, a.address) != identity_under(by_site, soft, b.address)
       }
     }
   }
@@ -39,17 +49,29 @@ pub spec fn every_rule_is_supported(
   every site, rules in by_site {
     every name, pairs in rules {
       pairs.size >= required
-        and every pair in pairs { supports(by_site, history, pair, site, name) }
-        and share_no_address(history, pairs)
-        and pairs.all_distinct(pair => fingerprint_at(history, pair.first))
+        and are_separate_support(by_site, no_soft_rules, history, pairs, site, name)
     }
   }
+}
+
+pub spec fn are_separate_support(
+  by_site: Proposal,
+  soft: SoftRules,
+  history: [Observation],
+  pairs: [Pair],
+  site: Str,
+  name: Str,
+) -> Bool {
+  every pair in pairs { supports(by_site, soft, history, pair, site, name) }
+    and share_no_address(history, pairs)
+    and pairs.all_distinct(pair => fingerprint_at(history, pair.first))
 }
 
 // The site gave one document for two addresses that differ in this parameter, and otherwise only in
 // parameters that it also ignores.
 pub spec fn supports(
   by_site: Proposal,
+  soft: SoftRules,
   history: [Observation],
   pair: Pair,
   site: Str,
@@ -61,7 +83,7 @@ pub spec fn supports(
     and site_in(b.address.text) == site
     and a.fingerprint == b.fingerprint
     and values_in(a.address.text, name) != values_in(b.address.text, name)
-    and identity_under(by_site, a.address) == identity_under(by_site, b.address)
+    and identity_under(by_site, soft, a.address) == identity_under(by_site, soft, b.address)
 }
 
 pub spec fn share_no_address(history: [Observation], pairs: [Pair]) -> Bool {
@@ -91,21 +113,25 @@ pub fn Rules.adopt(
   required: RequiredPairs,
   take by_site: Proposal,
 ) -> Rules? {
-  if not is_safe(by_site, history) or not is_supported(by_site, history, required) { return none }
-  Rules { history, required, by_site }
+  if not is_safe(by_site, no_soft_rules, history) or not is_supported(by_site, history, required) {
+    return none
+  }
+
+  Rules { history, required, by_site, soft: no_soft_rules }
 }
 
 pub fn Rules.identity(self, address: Address) -> Identity {
   // A list is pruned by the very identities that were checked against the history.
-  claim result == identity_under(@by_site, address)
+  claim result == identity_under(@by_site, @soft, address)
 
-  identity_under(@by_site, address)
+  identity_under(@by_site, @soft, address)
 }
 
 // What was learned elsewhere never costs a site an address: on one with no rules of its own, only
 // the very same text merges.
 pub proof fn sites_without_rules_are_left_alone(rules: Rules, a: Address, b: Address) {
   require every site, _ in rules.by_site { site != site_in(a.text) }
+  require every site, _ in rules.soft.by_site { site != site_in(a.text) }
   claim if rules.identity(a) == rules.identity(b) { a.text == b.text } by {
     prove pieces_in(a.text) == rules.identity(a).parameters
     prove pieces_in(b.text) == rules.identity(b).parameters
@@ -134,8 +160,15 @@ pub proof fn few_documents_make_no_rule(rules: Rules, site: Str, name: Str, docu
   }
 }
 
-fn identity_under(by_site: Proposal, address: Address) -> Identity {
-  // All that's left out is the parameters for which the address's own site has a rule.
+// On an exception only the firm rules apply, and elsewhere both kinds do.
+fn identity_under(by_site: Proposal, soft: SoftRules, address: Address) -> Identity {
+  if not soft.by_site.has(address.parts.site) { return firm_identity(by_site, address) }
+  page = page_of(by_site, soft, address)
+  if soft.exceptions.has(page) { firm_identity(by_site, address) } else { page }
+}
+
+pub fn firm_identity(by_site: Proposal, address: Address) -> Identity {
+  // All that's left out is the parameters for which the address's own site has a firm rule.
   spec parts = address.parts
   claim result.site == parts.site
     and result.base == parts.base
@@ -153,13 +186,13 @@ type Merged { first: Size, has_other_address: Bool = false, has_other_fingerprin
 
 // What's merged has to be all one document, or else all one address. That may have been seen with
 // several fingerprints, which is no rule's doing.
-fn is_safe(by_site: Proposal, history: [Observation]) -> Bool {
-  claim if result { never_merges_different_documents(by_site, history) }
+fn is_safe(by_site: Proposal, soft: SoftRules, history: [Observation]) -> Bool {
+  claim if result { never_merges_different_documents(by_site, soft, history) }
 
   var by_identity = Map<Identity, Merged>()
   for position, seen in history {
     invariant every earlier in history[..position] {
-      by_identity.get(identity_under(by_site, earlier.address)) is some(merged)
+      by_identity.get(identity_under(by_site, soft, earlier.address)) is some(merged)
         and merged.first < history.size
         and (merged.has_other_address or history[merged.first].address.text == earlier.address.text)
         and (merged.has_other_fingerprint
@@ -167,8 +200,10 @@ fn is_safe(by_site: Proposal, history: [Observation]) -> Bool {
         and not (merged.has_other_address and merged.has_other_fingerprint)
     }
 
-    edit merged =
-      by_identity.get_or_insert(identity_under(by_site, seen.address), Merged { first: position })
+    edit merged = by_identity.get_or_insert(identity_under(by_site, soft, seen.address), Merged {
+      first: position,
+    })
+
     first = history[merged.first]
     if seen.address.text != first.address.text { merged.has_other_address = true }
     if seen.fingerprint != first.fingerprint { merged.has_other_fingerprint = true }
@@ -182,29 +217,25 @@ fn is_supported(by_site: Proposal, history: [Observation], required: Int) -> Boo
   claim if result { every_rule_is_supported(by_site, history, required) }
 
   by_site.all((site, rules) => rules.all((name, pairs) => {
-    pairs.size >= required and are_supporting(by_site, history, pairs, site, name)
+    pairs.size >= required and are_supporting(by_site, no_soft_rules, history, pairs, site, name)
   }))
 }
 
 fn are_supporting(
   by_site: Proposal,
+  soft: SoftRules,
   history: [Observation],
   pairs: [Pair],
   site: Str,
   name: Str,
 ) -> Bool {
   claim if result {
-    every pair in pairs { supports(by_site, history, pair, site, name) }
-  }
-
-  claim if result { share_no_address(history, pairs) }
-  claim if result {
-    pairs.all_distinct(pair => fingerprint_at(history, pair.first))
+    are_separate_support(by_site, soft, history, pairs, site, name)
   }
 
   var used = Set<Text>(), documents = Set<Text>()
   for index, pair in pairs {
-    invariant every done in pairs[..index] { supports(by_site, history, done, site, name) }
+    invariant every done in pairs[..index] { supports(by_site, soft, history, done, site, name) }
     invariant every done in pairs[..index] {
       used.has(text_at(history, done.first)) and used.has(text_at(history, done.second))
     }
@@ -217,7 +248,10 @@ fn are_supporting(
     b = history.get(pair.second) else return false
     if a.address.parts.site != site or a.fingerprint != b.fingerprint { return false }
     if a.address.values_of(name) == b.address.values_of(name) { return false }
-    if identity_under(by_site, a.address) != identity_under(by_site, b.address) { return false }
+    if identity_under(by_site, soft, a.address) != identity_under(by_site, soft, b.address) {
+      return false
+    }
+
     if not used.add(a.address.text) or not used.add(b.address.text) { return false }
     if not documents.add(a.fingerprint) { return false }
   }
