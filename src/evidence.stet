@@ -46,6 +46,22 @@ pub fn holders_by_name(history: [Observation], members: [Size]) -> Map<Text, Lis
   holders
 }
 
+// Returns each wanted parameter that differs among these observations, with two that show it.
+pub fn find_differences(
+  history: [Observation],
+  members: [Size],
+  is_wanted: fn(Str) -> Bool,
+) -> List<(Text, Pair)> {
+  if members.size < 2 { return [] }
+  holders_by_name(history, members).filter_map((name, holders) => {
+    if not is_wanted(name) { return none }
+
+    // If any of the members lacks the parameter, so does one of these.
+    partners = members.first_items(holders.size + 1)
+    (copy name, try find_pair(history, holders + partners, name))
+  })
+}
+
 // Returns the supporting pairs that each parameter would have if all those that `is_ignored`
 // accepts were ignored at once. It pays no attention to conflicts.
 pub fn joint_support(
@@ -57,15 +73,8 @@ pub fn joint_support(
   for _, alike in members.group_by(
     at => (history[at].address.identity(is_ignored), history[at].fingerprint)
   ) {
-    if alike.size < 2 { continue }
-    for name, holders in holders_by_name(history, alike) {
-      if not is_ignored(name) { continue }
-
-      // If any of the group lacks the parameter, so does one of these.
-      partners = alike.first_items(holders.size + 1)
-      if find_pair(history, holders + partners, name) is some(pair) {
-        support.get_or_insert(name, []).push(pair)
-      }
+    for (name, pair) in find_differences(history, alike, is_ignored) {
+      support.get_or_insert(name, []).push(pair)
     }
   }
 
