@@ -1,6 +1,8 @@
 // Generated histories and lists. A Link is built from parts that are known, so the tests that use
 // it never ask the program's parser what an address means.
 
+import random
+
 // Each of these has a `usual` spelling and an `other` one. `key` is how the report shows it.
 pub table Site | key: Str              | usual: Str            | other: Str {
   one          | "http://a.example"    | "http://a.example"    | "HTTP://b.example:81@A.Example:"
@@ -135,6 +137,41 @@ pub fn Corpus.visits(self) -> List<Visit> {
 
   with_variants(links, @variants).map(link => Visit { link, fingerprint: @fingerprint(link) })
     + @revised.first_items(1).map(plain => Visit { link: plain.link(), fingerprint: "revised" })
+}
+
+// A Corpus seldom has both the pairs and the changed pages that make a soft rule. So a Crawl visits
+// a few pages many times, and some of its fetches fail or find the page corrected.
+pub data Crawl { seed: u64, matters: Name?, companion: Name? }
+
+pub fn Crawl.visits(self) -> List<Visit> {
+  var rng = random.new(@seed)
+  others = Name.all.filter(name => @matters != name)
+  density = 0.15 + rng.float() / 2.0
+  List.filled_by(rng.between(10, 36), _ => {
+    site = if rng.chance(0.9) { Site.one } else { Site.two }
+    var link = Link { site, page: rng.chance(0.5), query: [], fragment: Fragment.all[rng.below(3)] }
+    for name in Name.all {
+      if @companion == name or not rng.chance(density) { continue }
+      piece = Piece { name, value: Value.all[rng.below(2)] }
+      link.query.push(piece)
+      if name == :x and @companion is some(other) {
+        link.query.push(Piece { ..piece, name: other })
+      }
+    }
+
+    if rng.chance(0.1) {
+      link = link.changed(if rng.chance(0.5) { :respell_piece } else { :move_piece })
+    }
+
+    document = link.without(others).text()
+    fingerprint: Text = match rng.below(20) {
+      0 => "denied"
+      1 => "{document} corrected"
+      else => document
+    }
+
+    Visit { link, fingerprint }
+  })
 }
 
 // A list to collect. Its variants may be of addresses in the history.

@@ -43,7 +43,7 @@ pub fn learn(take history: List<Observation>, required: RequiredPairs) -> Findin
 }
 
 // Sorts the observations and leaves out repeats, so that neither can affect the findings.
-fn members_by_site(history: [Observation]) -> Map<Text, List<Size>> {
+pub fn members_by_site(history: [Observation]) -> Map<Text, List<Size>> {
   var members = List<Size>.filled_by(history.size, at => at)
   members.sort_by(at => sort_key(history[at]))
   members.dedup_by(at => sort_key(history[at]))

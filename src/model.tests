@@ -28,6 +28,47 @@ pub fn support(visits: [Visit], ignored: [Name], name: Name) -> Int {
   Set.of(paired.map(visit => visit.fingerprint)).size
 }
 
+// One site's history and rules, as the ticket on soft rules words them.
+pub data Model { visits: List<Visit>, firm: List<Name>, soft: List<Name> }
+
+pub fn Model.page(self, link: Link) -> Link { link.without(@firm + @soft) }
+
+pub fn Model.visits_on(self, page: Link) -> List<Visit> {
+  @visits.filter(visit => @page(visit.link) == page)
+}
+
+pub fn Model.exceptions(self) -> List<Link> {
+  Set.of(@visits.map(visit => @page(visit.link))).keys().filter(page => {
+    seen = @visits_on(page)
+    seen.any(a => seen.any(b => a.link != b.link and a.fingerprint != b.fingerprint))
+  })
+}
+
+pub fn Model.counts_against(self, page: Link, name: Name) -> Bool {
+  Set.of(@visits_on(page).map(visit => visit.link.values(name))).size > 1
+}
+
+pub fn Model.exceptions_against(self, name: Name) -> Int {
+  @exceptions().count(page => @counts_against(page, name))
+}
+
+pub fn Model.pairs(self, name: Name) -> Int {
+  exceptions = @exceptions()
+  support(@visits.filter(visit => not exceptions.has(@page(visit.link))), @firm + @soft, name)
+}
+
+pub fn Model.qualifies(self, required: Int, per_exception: Int) -> Bool {
+  @soft.all(name => @pairs(name) >= max(required, per_exception * @exceptions_against(name)))
+}
+
+pub fn Model.adding(self, names: [Name]) -> Model { Model { ..self, soft: @soft + names } }
+
+// Two links merge if this is the same for both.
+pub fn Model.document(self, link: Link) -> (Link, Link?) {
+  page = @page(link)
+  (page, if @exceptions().has(page) { link.without(@firm) } else { none })
+}
+
 pub fn learn_from(visits: [Visit], required: Required) -> Findings {
   learn.learn(history_of(csv_rows(visits)), required)
 }

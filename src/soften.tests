@@ -1,0 +1,124 @@
+import ./address { split_all }
+import ./corpus { Crawl, Name, Site, Visit }
+import ./model { Model, Required, ignored_on, learn_from }
+import ./samples { history_of }
+
+// Returns the soft rules of http://a, each with its pairs to its exceptions. Each row is what
+// follows "http://a/".
+fn soft_rules(rows: [Text], per_exception: RequiredPairs, required: RequiredPairs = 3) -> Text {
+  firm = learn.learn(history_of(rows.map(row => "http://a/{row}")), required)
+  soft = soften(firm, per_exception).rules.soft
+  rules = soft.by_site.get("http://a") else return ""
+  rules.map((name, rule) => "{name} {rule.pairs.size} to {rule.exceptions.size}").join(", ")
+}
+
+// Visits that many documents twice each. In the query, # stands for the number of the visit.
+fn twice(count: Size, path: Str, query: Str) -> List<Text> {
+  List.filled_by(2 * count, n => "{path}{n / 2}?{query.replace("#", "{n % 2}")},{path}{n / 2}")
+}
+
+// The same for one page, which changes between the visits.
+fn changed(path: Str, query: Str) -> List<Text> {
+  List.filled_by(2, n => "{path}?{query.replace("#", "{n}")},{path} edition {n}")
+}
+
+test "a soft rule needs the required pairs, and enough for each exception" {
+  rows = twice(6, "a", "s=#") + changed("news", "s=#") + changed("blog", "s=#")
+  expect soft_rules(rows, 3) == "s 6 to 2"
+  expect soft_rules(rows, each(4, Int.max_value())) == ""
+  expect soft_rules(rows, 1, required: 7) == ""
+}
+
+test "a parameter with no conflict has a firm rule, and no soft one" {
+  expect soft_rules(twice(3, "a", "s=#"), 1) == ""
+}
+
+test "a soft rule uncovers the evidence on other parameters" {
+  rows = twice(3, "a", "s=#") + changed("news", "s=#") + twice(3, "b", "s=#&tag=#")
+  expect soft_rules(rows, 3) == "s 6 to 1, tag 3 to 0"
+}
+
+test "a parameter that was refused is tried again on top of later rules" {
+  rows = twice(3, "a", "s=#")
+    + changed("news", "s=#")
+    + twice(3, "b", "t=#")
+    + changed("blog", "s=1&t=#")
+    + changed("blog", "s=2&t=#")
+
+  // Alone, t has two exceptions. On top of s those are one, which s has to afford too.
+  expect soft_rules(rows, 3) == "s 5 to 1"
+  expect soft_rules(rows + twice(3, "c", "s=#"), 3) == "s 6 to 2, t 3 to 1"
+}
+
+test "of two that don't qualify together, the better supported wins, and then the first by name" {
+  rows = twice(3, "a", "x=#") + changed("c", "x=#") + twice(3, "b", "y=#") + changed("d", "y=#")
+  clash: List<Text> = ["both?x=1,one", "both?y=1,two"]
+  expect soft_rules(rows, 3) == "x 3 to 1, y 3 to 1"
+  expect soft_rules(rows + clash, 3) == "x 3 to 1"
+  expect soft_rules(rows + clash + twice(1, "e", "y=#"), 3) == "y 4 to 1"
+}
+
+test "a parameter is refused if it would make another soft rule fall short" {
+  rows = twice(3, "a", "s=#") + changed("news", "s=#") + twice(9, "b", "s=#&t=#")
+  expect soft_rules(rows, 3) == "s 12 to 1, t 9 to 0"
+
+  // With t, s would have 12 pairs to 5 exceptions, and t itself 9 to none.
+  hidden = ["c", "d", "e", "f"]
+    .flat_map(path => changed(path, "s=#&t=a+b"))
+    .map(row => row.replace("1&t=a+b", "1&t=a%20b"))
+  expect soft_rules(rows + hidden, 3) == "s 3 to 1"
+}
+
+// The tests below compare the search with the slow model.
+
+pub fn soften_from(visits: [Visit], required: Required, per_exception: Required) -> Findings {
+  soften(learn_from(visits, required), per_exception)
+}
+
+pub fn model_of(findings: Findings, visits: [Visit], site: Site) -> Model {
+  Model {
+    visits: visits.filter(visit => visit.link.site == site),
+    firm: ignored_on(findings, site),
+    soft: Name.all.filter(name => findings.rules.soft.has(site.key, name.key)),
+  }
+}
+
+test "every soft rule qualifies, and none could be added" (
+  crawl: Crawl,
+  required: Required,
+  per_exception: Required,
+) {
+  findings = soften_from(crawl.visits(), required, per_exception)
+  for site in Site.all {
+    model = model_of(findings, crawl.visits(), site)
+    expect model.qualifies(required, per_exception)
+    for name in Name.all {
+      if model.firm.has(name) {
+        expect not model.soft.has(name)
+      } else if not model.soft.has(name) {
+        expect not model.adding([name]).qualifies(required, per_exception)
+      }
+    }
+  }
+}
+
+test "the best supported parameter that qualifies alone gets a soft rule" (crawl: Crawl) {
+  found = model_of(soften_from(crawl.visits(), 1, 1), crawl.visits(), :one)
+  firm = Model { ..found, soft: [] }
+  usable = Name.all.filter(name => not firm.firm.has(name) and firm.adding([name]).qualifies(1, 1))
+  if usable.min_by(name => (-firm.adding([name]).pairs(name), name.key)) is some(best) {
+    expect found.soft.has(best)
+  }
+}
+
+test "addresses merge as the model says, whether or not the history saw them" (
+  crawl: Crawl,
+  unseen: Crawl,
+) {
+  findings = soften_from(crawl.visits(), 1, 1)
+  links = (crawl.visits() + unseen.visits()).map(visit => visit.link)
+  models = Site.all.map(site => model_of(findings, crawl.visits(), site))
+  expected = links.map(link => models[Int(link.site)].document(link))
+  actual = split_all(links.map(link => link.text())).map(each => findings.rules.identity(each))
+  expect actual.map(each => actual.find(each)) == expected.map(each => expected.find(each))
+}
