@@ -1,6 +1,6 @@
 // Searches each site's history for the parameters that it ignores.
 import ./address { Observation }
-import ./evidence { holders_by_name, joint_support }
+import ./evidence { holders_by_name, supported_together }
 import ./merging { Merging }
 import ./rules { Pair, Proposal, RequiredPairs, Rules }
 
@@ -108,7 +108,7 @@ fn Search.adopt_singly(edit self) -> Bool {
 fn Search.adopt_together(edit self) -> Bool {
   var names = @open_names().filter(name => @holders[name].size >= @required)
   while not names.is_empty() {
-    supported = @supported_together(names)
+    supported = supported_together(@history, @members, @merging.ignored, names, @required)
 
     // Some of their pairs may have depended on the names that fell short.
     if supported.size < names.size {
@@ -130,14 +130,4 @@ fn Search.adopt_together(edit self) -> Bool {
   }
 
   false
-}
-
-// Returns those that have enough pairs when all are ignored, the best supported first.
-fn Search.supported_together(self, names: [Text]) -> List<(Text, List<Pair>)> {
-  tried = Set.of(names)
-  support = joint_support(@history, @members, name => tried.has(name) or @merging.ignored.has(name))
-  var supported = support.into_list()
-  supported.retain(((name, pairs)) => tried.has(name) and pairs.size >= @required)
-  supported.sort_by(((name, pairs)) => (-pairs.size, name[..]))
-  supported
 }

@@ -28,6 +28,12 @@ pub fn support(visits: [Visit], ignored: [Name], name: Name) -> Int {
   Set.of(paired.map(visit => visit.fingerprint)).size
 }
 
+pub fn subsets(names: [Name]) -> List<List<Name>> {
+  var found: List<List<Name>> = [[]]
+  for name in names { found.append(found.map(subset => subset + [name])) }
+  found
+}
+
 // One site's history and rules, as the ticket on soft rules words them.
 pub data Model { visits: List<Visit>, firm: List<Name>, soft: List<Name> }
 

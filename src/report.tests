@@ -1,5 +1,5 @@
 import ./corpus { Corpus, Name, Visit, parameter_named, site_named }
-import ./model { Required, is_pair, is_safe, learn_from, support }
+import ./model { Required, is_pair, is_safe, learn_from, subsets, support }
 import ./samples { history_of }
 
 fn report_on(rows: [Text], removed: [Removal] = []) -> Text {
@@ -102,12 +102,6 @@ fn is_alike(a: Visit, b: Visit, name: Name) -> Bool {
       right = b.link.without(rest).query
       left.size != right.size or left.map(piece => piece.name) == right.map(piece => piece.name)
     })
-}
-
-fn subsets(names: [Name]) -> List<List<Name>> {
-  var found: List<List<Name>> = [[]]
-  for name in names { found.append(found.map(subset => subset + [name])) }
-  found
 }
 
 test "each parameter in the history is reported once, and no other" (

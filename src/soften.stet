@@ -1,6 +1,5 @@
 // Searches each site's history for soft rules, once its firm rules are settled.
-import ./address { Observation }
-import ./evidence { holders_by_name }
+import ./bundles { Bundle, find_bundles }
 import ./learn { Findings, members_by_site }
 import ./pages { Pages, Standing }
 import ./rules { RequiredPairs, SoftRules }
@@ -10,7 +9,7 @@ import ./rules { RequiredPairs, SoftRules }
 type Search {
   required: RequiredPairs,
   pairs_per_exception: RequiredPairs,
-  holders: Map<Text, List<Size>>,
+  open: List<Bundle>,  // those with no rules yet
   pages: Pages,
 }
 
@@ -19,11 +18,17 @@ pub fn soften(take findings: Findings, pairs_per_exception: RequiredPairs) -> Fi
   var soft = SoftRules { pairs_per_exception }
   for site, members in members_by_site(firm.history) {
     ignored = if firm.by_site.get(site) is some(rules) { Set.of(rules.keys()) } else { Set() }
-    pages = search_site(firm.history, members, ignored, firm.required, pairs_per_exception)
-    found = pages.soft_rules()
+    open = find_bundles(firm.history, members, ignored, firm.required)
+    if open.is_empty() { continue }
+
+    pages = Pages.new(firm.history, members, ignored)
+    var search = Search { required: firm.required, pairs_per_exception, open, pages }
+    while search.adopt_singly() {}
+
+    found = search.pages.soft_rules()
     if found.is_empty() { continue }
     soft.by_site[site] = found
-    for (page, conflict) in pages.exceptions() { soft.exceptions[page] = conflict }
+    for (page, conflict) in search.pages.exceptions() { soft.exceptions[page] = conflict }
   }
 
   Findings {
@@ -32,38 +37,25 @@ pub fn soften(take findings: Findings, pairs_per_exception: RequiredPairs) -> Fi
   }
 }
 
-fn search_site(
-  history: [Observation],
-  members: [Size],
-  firm: Set<Text>,
-  required: RequiredPairs,
-  pairs_per_exception: RequiredPairs,
-) -> Pages {
-  holders = holders_by_name(history, members)
-  pages = Pages.new(history, members, firm)
-  var search = Search { required, pairs_per_exception, holders, pages }
-  while search.adopt_singly() {}
-  search.pages
-}
-
 fn Search.qualifies(self, standing: Standing) -> Bool {
   standing.pairs >= @required and standing.exceptions <= standing.pairs / @pairs_per_exception
 }
 
-// Tries each open parameter on top of the rules so far. Returns whether it adopted any.
+// Tries each open bundle on top of the rules so far. Returns whether it adopted any.
 fn Search.adopt_singly(edit self) -> Bool {
-  var qualified = List<(Text, Int)>()
-  for name in @holders.keys().filter(name => not @pages.ignored.has(name)) {
-    standings = @pages.standings(@pages.trial([name], @holders[name]))
+  @open.retain(bundle => not @pages.ignored.has(bundle.names[0]))
+  var qualified = List<(Bundle, Int)>()
+  for bundle in @open {
+    standings = @pages.standings(@pages.trial(bundle.names, bundle.holders))
     if standings.all((_, standing) => @qualifies(standing)) {
-      qualified.push((name, standings[name].pairs))
+      qualified.push((bundle, standings[bundle.names[0]].pairs))
     }
   }
 
   // Two that each qualify may not do so together, and then the better supported one wins.
-  qualified.sort_by(((name, pairs)) => (-pairs, name[..]))
-  for (name, _) in qualified {
-    trial = @pages.trial([name], @holders[name])
+  qualified.sort_by(((bundle, pairs)) => (-pairs, bundle.names[0][..]))
+  for (bundle, _) in qualified {
+    trial = @pages.trial(bundle.names, bundle.holders)
     if @pages.standings(trial).all((_, standing) => @qualifies(standing)) { @pages.adopt(trial) }
   }
 

@@ -1,6 +1,6 @@
 import ./address { split_all }
 import ./corpus { Crawl, Name, Site, Visit }
-import ./model { Model, Required, ignored_on, learn_from }
+import ./model { Model, Required, ignored_on, learn_from, subsets }
 import ./samples { history_of }
 
 // Returns the soft rules of http://a, each with its pairs to its exceptions. Each row is what
@@ -69,6 +69,39 @@ test "a parameter is refused if it would make another soft rule fall short" {
   expect soft_rules(rows + hidden, 3) == "s 3 to 1"
 }
 
+const tags = "medium=#&source=#"
+
+// Visits articles that only `id` tells apart, and the first one changes between the visits.
+fn articles(count: Size, query: Str) -> List<Text> {
+  List.filled_by(2 * count, n => {
+    edition = if n == 1 { " corrected" } else { "" }
+    "read?id={n / 2}&{query.replace("#", "{n}")},article {n / 2}{edition}"
+  })
+}
+
+// Each of that many documents is also served under a second number.
+fn aliases(count: Size, query: Str) -> List<Text> {
+  List.filled_by(2 * count, n => "read?id=alias{n}&{query.replace("#", "alias{n}")},alias {n / 2}")
+}
+
+test "tags that always change together get soft rules despite a changed page" {
+  expect soft_rules(twice(3, "a", tags) + changed("news", tags), 3)
+    == "medium 3 to 1, source 3 to 1"
+  expect soft_rules(twice(3, "a", tags) + changed("news", tags), 4) == ""
+  expect soft_rules(twice(3, "a", tags) + changed("news", "medium=#"), 3)
+    == "medium 3 to 1, source 3 to 0"
+}
+
+test "they do where another parameter picks the article, however many pairs that has" {
+  expect soft_rules(articles(4, tags) + aliases(each(0, 1, 3, 20), tags), 3)
+    == "medium 3 to 1, source 3 to 1"
+}
+
+test "a bundle wins over a parameter with fewer pairs" {
+  rows = twice(3, "a", "id=#") + changed("b", "id=#") + articles(5, tags)
+  expect soft_rules(rows, 3) == "medium 4 to 1, source 4 to 1"
+}
+
 // The tests below compare the search with the slow model.
 
 pub fn soften_from(visits: [Visit], required: Required, per_exception: Required) -> Findings {
@@ -106,9 +139,15 @@ test "the best supported parameter that qualifies alone gets a soft rule" (crawl
   found = model_of(soften_from(crawl.visits(), 1, 1), crawl.visits(), :one)
   firm = Model { ..found, soft: [] }
   usable = Name.all.filter(name => not firm.firm.has(name) and firm.adding([name]).qualifies(1, 1))
-  if usable.min_by(name => (-firm.adding([name]).pairs(name), name.key)) is some(best) {
-    expect found.soft.has(best)
-  }
+  best = usable.min_by(name => (-firm.adding([name]).pairs(name), name.key)) else return
+
+  // Only a group that's at least as well supported may come before it.
+  most = firm.adding([best]).pairs(best)
+  expect found.soft.has(best) or subsets(found.soft).any(group => {
+    together = firm.adding(group)
+    together.qualifies(1, 1)
+      and group.any(name => not usable.has(name) and together.pairs(name) >= most)
+  })
 }
 
 test "addresses merge as the model says, whether or not the history saw them" (

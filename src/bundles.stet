@@ -1,0 +1,67 @@
+// A *bundle* is parameters that always change together, as the utm_ tags may: two addresses of one
+// document differ in all of them or in none. So they have the same supporting pairs, and a part of
+// a bundle has none without the rest. Most parameters are in a bundle of their own.
+import ./address { Observation }
+import ./evidence { holders_by_name, supported_together }
+
+// `holders` are the members that have any of these parameters.
+pub data Bundle { names: List<Text>, holders: List<Size> }
+
+// Bundles the parameters that might get a soft rule, the best supported first.
+pub fn find_bundles(
+  history: [Observation],
+  members: [Size],
+  firm: Set<Text>,
+  required: Int,
+) -> List<Bundle> {
+  holders = holders_by_name(history, members)
+  var names = holders.keys().filter(name => not firm.has(name) and holders[name].size >= required)
+
+  // One that lacks pairs with all of these ignored always will, and the others' may depend on it.
+  loop {
+    if names.is_empty() { return [] }
+    tried = names.size
+    names = supported_together(history, members, firm, names, required).map(((name, _)) => name)
+    if names.size == tried { break }
+  }
+
+  changes = find_changes(history, members, firm, names)
+  names.group_by(name => changes[name]).map((_, together) => Bundle {
+    names: together,
+    holders: Set.of(together.flat_map(name => holders[name])).into_list(),
+  })
+}
+
+// Says how each parameter divides up each document's addresses. For each address whose values
+// aren't those of the document's plainest one, it gives that address and the first with the same
+// values.
+fn find_changes(
+  history: [Observation],
+  members: [Size],
+  firm: Set<Text>,
+  names: [Text],
+) -> Map<Text, List<(Size, Size)>> {
+  var changes = Map.of(names, name => (name, List<(Size, Size)>()))
+  for _, alike in members.group_by(
+    at => (
+      history[at].address.identity(name => firm.has(name) or changes.has(name)),
+      history[at].fingerprint,
+    )
+  ) {
+    if alike.size < 2 { continue }
+
+    // Only the parameters of the plainest address need a look at all the others.
+    plainest =
+      alike.min_by(at => history[at].address.parts.parameters.size) else panic("it has addresses")
+    for name, holders in holders_by_name(history, alike) {
+      edit found = changes.get(name) else continue
+      usual = history[plainest].address.values_of(name)
+      compared = if usual.is_empty() { holders[..] } else { alike[..] }
+      for values, same in compared.group_by(at => history[at].address.values_of(name)) {
+        if values != usual { found.extend(same.map(at => (at, same[0]))) }
+      }
+    }
+  }
+
+  changes
+}
