@@ -9,7 +9,7 @@ import ./rules { RequiredPairs, SoftRules }
 type Search {
   required: RequiredPairs,
   pairs_per_exception: RequiredPairs,
-  open: List<Bundle>,  // those with no rules yet
+  open: List<Bundle>,  // those with no rules yet, the best supported first
   pages: Pages,
 }
 
@@ -23,7 +23,7 @@ pub fn soften(take findings: Findings, pairs_per_exception: RequiredPairs) -> Fi
 
     pages = Pages.new(firm.history, members, ignored)
     var search = Search { required: firm.required, pairs_per_exception, open, pages }
-    while search.adopt_singly() {}
+    while search.adopt_singly() or search.adopt_together() {}
 
     found = search.pages.soft_rules()
     if found.is_empty() { continue }
@@ -43,7 +43,6 @@ fn Search.qualifies(self, standing: Standing) -> Bool {
 
 // Tries each open bundle on top of the rules so far. Returns whether it adopted any.
 fn Search.adopt_singly(edit self) -> Bool {
-  @open.retain(bundle => not @pages.ignored.has(bundle.names[0]))
   var qualified = List<(Bundle, Int)>()
   for bundle in @open {
     standings = @pages.standings(@pages.trial(bundle.names, bundle.holders))
@@ -59,5 +58,33 @@ fn Search.adopt_singly(edit self) -> Bool {
     if @pages.standings(trial).all((_, standing) => @qualifies(standing)) { @pages.adopt(trial) }
   }
 
-  not qualified.is_empty()
+  adopted_any = not qualified.is_empty()
+  @open.retain(bundle => not @pages.ignored.has(bundle.names[0]))
+  adopted_any
+}
+
+// Parameters that mostly change together may lack pairs one by one. So this tries all the open
+// bundles at once, and narrows them down until the rest qualify. Returns whether it adopted any.
+fn Search.adopt_together(edit self) -> Bool {
+  var group = copy @open
+  while group.size > 1 {
+    holders = Set.of(group.flat_map(bundle => bundle.holders)).into_list()
+    trial = @pages.trial(group.flat_map(bundle => bundle.names), holders)
+    short = @pages.standings(trial).filter((_, standing) => not @qualifies(standing))
+    if short.is_empty() {
+      @pages.adopt(trial)
+      @open.retain(bundle => not @pages.ignored.has(bundle.names[0]))
+      return true
+    }
+
+    // The one that picks the article makes the others fall short with it, so only the least
+    // supported go. Taking a share of them keeps the trials few on a site with very many
+    // parameters.
+    var suspects = group.filter(bundle => bundle.names.any(name => short.has(name)))
+    if suspects.is_empty() { suspects = group }
+    dropped = Set.of(suspects.last_items(suspects.size.ceil_div(4)).map(bundle => bundle.names[0]))
+    group.retain(bundle => not dropped.has(bundle.names[0]))
+  }
+
+  false
 }

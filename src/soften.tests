@@ -1,6 +1,6 @@
 import ./address { split_all }
 import ./corpus { Crawl, Name, Site, Visit }
-import ./model { Model, Required, ignored_on, learn_from, subsets }
+import ./model { Model, Required, ignored_on, learn_from, subsets, support }
 import ./samples { history_of }
 
 // Returns the soft rules of http://a, each with its pairs to its exceptions. Each row is what
@@ -102,6 +102,27 @@ test "a bundle wins over a parameter with fewer pairs" {
   expect soft_rules(rows, 3) == "medium 4 to 1, source 4 to 1"
 }
 
+const campaigns =
+  twice(1, "a", tags) + twice(1, "b", "medium=#&name=#") + twice(1, "c", "name=#&source=#")
+
+test "parameters that change in twos get soft rules as one group" {
+  rows = campaigns + changed("news", tags)
+  expect soft_rules(rows, 2, required: 2) == "medium 2 to 1, name 2 to 0, source 2 to 1"
+  expect soft_rules(rows, 3, required: 2) == ""
+}
+
+test "a group sheds the parameter that picks the article, though that has pairs" {
+  rows = campaigns + articles(3, "{tags}&name=#") + aliases(2, tags)
+  expect soft_rules(rows, 4, required: 2) == "medium 4 to 1, name 4 to 1, source 4 to 1"
+}
+
+test "a group sheds a parameter that would make an earlier soft rule fall short" {
+  rows = campaigns + changed("news", tags) + twice(2, "d", "s=#") + changed("blog", "s=#")
+  spoiler = twice(2, "e", "{tags}&x=#") + ["d0?s=0&x=a,other"]
+  expect soft_rules(rows + spoiler, 2, required: 2)
+    == "medium 2 to 1, name 2 to 0, s 2 to 1, source 2 to 1"
+}
+
 // The tests below compare the search with the slow model.
 
 pub fn soften_from(visits: [Visit], required: Required, per_exception: Required) -> Findings {
@@ -132,6 +153,15 @@ test "every soft rule qualifies, and none could be added" (
         expect not model.adding([name]).qualifies(required, per_exception)
       }
     }
+
+    // If all that have enough support together also qualify together, all are adopted.
+    firm = Model { ..model, soft: [] }
+    var widest = Name.all.filter(name => not firm.firm.has(name))
+    for _ in Name.all {
+      widest = widest.filter(name => support(firm.visits, firm.firm + widest, name) >= required)
+    }
+
+    if firm.adding(widest).qualifies(required, per_exception) { expect model.soft == widest }
   }
 }
 
