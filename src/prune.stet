@@ -1,12 +1,17 @@
 // Applies the rules to a collection list.
 import ./address { Address, Identity, Observation, text_settles_the_parts }
 import ./listing { is_read_from, listing, reads_back }
-import ./rules { Rules }
+import ./rules { Rules, firm_identity }
 
 pub type Source = list | history
 
 // An address that was taken off the list, and the one that stands for it.
-pub data Removal { address: Text, duplicate_of: Text, found_in: Source }
+pub data Removal {
+  address: Text,
+  duplicate_of: Text,
+  found_in: Source,
+  soft: Bool? = none,  // whether only soft rules merge the two, if those were asked for
+}
 
 pub data Pruned { kept: List<Address> = [], removed: List<Removal> = [] }
 
@@ -28,6 +33,13 @@ pub spec fn is_new(rules: Rules, collected: [Observation], list: [Address], at: 
     and every earlier in 0..at { rules.identity(list[earlier]) != rules.identity(list[at]) }
 }
 
+pub spec fn is_marked(rules: Rules, removal: Removal, address: Address, other: Address) -> Bool {
+  (removal.soft is none) == (rules.soft.pairs_per_exception is none)
+    and if removal.soft is some(soft) {
+      soft == (firm_identity(rules.by_site, address) != firm_identity(rules.by_site, other))
+    }
+}
+
 // The removal is of this address, and names one that merges with it, where it says that it is.
 pub spec fn explains(
   rules: Rules,
@@ -38,11 +50,14 @@ pub spec fn explains(
 ) -> Bool {
   removal.address == address.text and match removal.found_in {
     :list => any other in kept {
-      other.text == removal.duplicate_of and rules.identity(other) == rules.identity(address)
+      other.text == removal.duplicate_of
+        and rules.identity(other) == rules.identity(address)
+        and is_marked(rules, removal, address, other)
     }
     :history => any seen in collected {
       seen.address.text == removal.duplicate_of
         and rules.identity(seen.address) == rules.identity(address)
+        and is_marked(rules, removal, address, seen.address)
     }
   }
 }
@@ -101,10 +116,9 @@ pub fn prune(rules: Rules, collected: [Observation], list: [Address]) -> Pruned 
     prove is_new(rules, collected, list, index)
       == not (in_history.has(identity) or in_list.has(identity))
     if in_history.get(identity) is some(at) {
-      duplicate_of = collected[at].address.text
-      removed.push(Removal { address: address.text, duplicate_of, found_in: :history })
+      removed.push(removal_of(rules, address, collected[at].address, :history))
     } else if in_list.get(identity) is some(at) {
-      removed.push(Removal { address: address.text, duplicate_of: kept[at].text, found_in: :list })
+      removed.push(removal_of(rules, address, kept[at], :list))
     } else {
       in_list[identity] = kept.size
       kept.push(address)
@@ -112,6 +126,13 @@ pub fn prune(rules: Rules, collected: [Observation], list: [Address]) -> Pruned 
   }
 
   Pruned { kept, removed }
+}
+
+fn removal_of(rules: Rules, address: Address, other: Address, found_in: Source) -> Removal {
+  soft = rules.soft.pairs_per_exception.map(
+    _ => firm_identity(rules.by_site, address) != firm_identity(rules.by_site, other)
+  )
+  Removal { address: address.text, duplicate_of: other.text, found_in, soft }
 }
 
 pub proof fn pruning_twice_is_pruning_once(

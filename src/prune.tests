@@ -1,6 +1,8 @@
 import ./address { split_all }
+import ./learn
 import ./rules { Pair, Proposal }
 import ./samples { history_of }
+import ./soften
 
 // Returns the rule that http://a ignores s.
 fn session_rule() -> Rules {
@@ -40,4 +42,16 @@ test "a document that was collected is left out only on request" {
   expect pruned.removed == [
     Removal { address: "http://a/old?s=9", duplicate_of: "http://a/old?s=1", found_in: :history },
   ]
+}
+
+test "a removal is soft if firm rules alone wouldn't merge it with what stands for it" {
+  history = history_of([
+    "http://a/1?f=1,one", "http://a/1?f=2,one", "http://a/2?s=1,two", "http://a/2?s=2,two",
+    "http://a/news?s=1,monday", "http://a/news?s=2,tuesday",
+  ])
+  rules = soften.soften(learn.learn(history, 1), 1).rules
+  tails = ["x?s=1", "x?s=1&f=1", "x?s=2", "x?s=2", "1?f=9", "1?s=9", "news?s=2&f=9", "news?s=9"]
+  pruned = prune(rules, history, split_all(tails.map(tail => "http://a/{tail}")))
+  expect kept_texts(pruned) == ["http://a/x?s=1", "http://a/news?s=9"]
+  expect pruned.removed.map(removal => removal.soft) == [false, true, true, false, true, false]
 }

@@ -1,6 +1,7 @@
-import ./corpus { Corpus, Name, Visit, parameter_named, site_named }
-import ./model { Required, is_pair, is_safe, learn_from, subsets, support }
+import ./corpus { Corpus, Crawl, Name, Site, Visit, parameter_named, site_named }
+import ./model { Model, Required, is_pair, is_safe, learn_from, subsets, support }
 import ./samples { history_of }
+import ./soften
 
 fn report_on(rows: [Text], removed: [Removal] = []) -> Text {
   to_json(learn.learn(history_of(rows), 1), removed)
@@ -70,6 +71,38 @@ test "two that swap places are both named, and the count stays the one that was 
   report = json.decode<Report>(report_on(rows))
   expect report.rules.map(rule => rule.parameter) == ["x", "y", "z"]
   expect report.rules[1].together_with == ["x", "z"] and report.rules[1].supporting_pairs == 1
+}
+
+fn soft_report_on(rows: [Text], removed: [Removal] = []) -> Text {
+  to_json(soften.soften(learn.learn(history_of(rows), 1), 1), removed)
+}
+
+test "a soft rule comes with its exceptions, and leaves the rejections" {
+  rows: List<Text> = ["http://a/,f", "http://a/?s=1,f", "http://a/x?s=2,g", "http://a/x?s=3,h"]
+  removal = Removal {
+    address: "http://a/?s",
+    duplicate_of: "http://a/",
+    found_in: :list,
+    soft: true,
+  }
+
+  expect_json(soft_report_on(rows, [removal]), [
+    `{"required_pairs":1,"pairs_per_exception":1,"rules":[],"soft_rules":[{"site":"http://a",`,
+    `"parameter":"s","supporting_pairs":1,"exceptions":1,"together_with":[],"evidence":[`,
+    `{"first":{"address":"http://a/?s=1","fingerprint":"f"},`,
+    `"second":{"address":"http://a/","fingerprint":"f"}}]}],`,
+    `"exceptions":[{"site":"http://a","parameters":["s"],"evidence":`,
+    `{"first":{"address":"http://a/x?s=2","fingerprint":"g"},`,
+    `"second":{"address":"http://a/x?s=3","fingerprint":"h"}}}],"rejected":[],"removed":[`,
+    `{"address":"http://a/?s","duplicate_of":"http://a/","found_in":"list","soft":true}]}`,
+  ])
+}
+
+test "soft rules that were asked for are reported even if there are none" {
+  expect_json(soft_report_on([]), [
+    `{"required_pairs":1,"pairs_per_exception":1,"rules":[],"soft_rules":[],"exceptions":[],`,
+    `"rejected":[],"removed":[]}`,
+  ])
 }
 
 // The tests below hold the report's JSON against the generated history, as a curator would.
@@ -191,5 +224,93 @@ test "a rejection's evidence, count and together_with are true of the history" (
         expect others.is_empty() == not is_safe(visits, [name])
       }
     }
+  }
+}
+
+fn soft_report(visits: [Visit], required: Required, per_exception: Required) -> Report {
+  json.decode<Report>(to_json(soften.soften(learn_from(visits, required), per_exception), []))
+}
+
+fn Report.soft_on(self, site: Str) -> List<Rule> {
+  (@soft_rules else panic("they were asked for")).filter(rule => rule.site == site)
+}
+
+fn Report.model(self, visits: [Visit], site: Site) -> Model {
+  Model {
+    visits: visits_to(visits, site.key),
+    firm: ruled_on(self, site.key),
+    soft: @soft_on(site.key).map(rule => parameter_named(rule.parameter)),
+  }
+}
+
+test "soft rules only take entries out of the rejections, whatever the rows' order or repeats" (
+  crawl: Crawl,
+  required: Required,
+  per_exception: Required,
+) {
+  visits = crawl.visits()
+  report = soft_report(visits, required, per_exception)
+  expect soft_report(visits.reversed() + visits, required, per_exception) == report
+
+  firm = generated_report(visits, required)
+  expect report.rules == firm.rules and report.pairs_per_exception == per_exception
+  expect report.rejected == firm.rejected.filter(rejected => {
+    (site, parameter) = match rejected {
+      :conflict(each) => (each.site, each.parameter)
+      :too_few_pairs(each) => (each.site, each.parameter)
+    }
+
+    report.soft_on(site).all(rule => rule.parameter != parameter)
+  })
+
+  names = (report.soft_rules else []).map(rule => (rule.site, rule.parameter))
+  expect names.is_sorted()
+}
+
+test "a soft rule's evidence, counts and together_with are true of the history" (
+  crawl: Crawl,
+  required: Required,
+) {
+  report = soft_report(crawl.visits(), required, 1)
+  for site in Site.all {
+    model = report.model(crawl.visits(), site)
+    for rule in report.soft_on(site.key) {
+      name = parameter_named(rule.parameter)
+      expect rule.supporting_pairs == model.pairs(name)
+      expect rule.exceptions == model.exceptions_against(name)
+
+      others = rule.together_with.map(other => parameter_named(other))
+      expect others.all(other => other != name and (model.firm + model.soft).has(other))
+      pairs = rule.evidence.map(
+        pair => (find_visit(model.visits, pair.first), find_visit(model.visits, pair.second))
+      )
+      expect pairs.size == required
+        and Set.of(pairs.map(((a, _)) => a.fingerprint)).size == required
+      expect pairs.all(((a, b)) => is_pair(a, b, others + [name], name))
+      expect pairs.all(((a, _)) => not model.exceptions().has(model.page(a.link)))
+      if rule.supporting_pairs == required {
+        expect others.all(other => pairs.any(((a, b)) => not is_alike(a, b, other)))
+      }
+    }
+  }
+}
+
+test "each exception is reported once, with a conflict and what it counts against" (crawl: Crawl) {
+  report = soft_report(crawl.visits(), 1, 1)
+  exceptions = report.exceptions else panic("they were asked for")
+  for site in Site.all {
+    model = report.model(crawl.visits(), site)
+    pages = exceptions.filter(each => each.site == site.key).map(exception => {
+      a = find_visit(model.visits, exception.evidence.first)
+      b = find_visit(model.visits, exception.evidence.second)
+      expect not is_safe([a, b], model.firm + model.soft)
+
+      page = model.page(a.link)
+      against = model.soft.filter(name => model.counts_against(page, name))
+      expect exception.parameters == against.map(name => copy name.key).sorted()
+      page
+    })
+
+    expect pages.size == model.exceptions().size and Set.of(pages) == Set.of(model.exceptions())
   }
 }

@@ -120,6 +120,10 @@ pub fn Rules.adopt(
   Rules { history, required, by_site, soft: no_soft_rules }
 }
 
+pub fn Rules.has_firm(self, site: Str, name: Str) -> Bool {
+  @by_site.get(site) is some(rules) and rules.has(name)
+}
+
 pub fn Rules.identity(self, address: Address) -> Identity {
   // A list is pruned by the very identities that were checked against the history.
   claim result == identity_under(@by_site, @soft, address)
