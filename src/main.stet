@@ -1,4 +1,4 @@
-// query-params HISTORY LIST --report FILE [--min-pairs N] [--skip-collected]
+// query-params HISTORY LIST --report FILE [OPTIONS]
 //
 // Saves the rules and their evidence in FILE, and prints the shorter list.
 import cli
@@ -11,19 +11,25 @@ import ./listing
 import ./prune { Pruned, Removal }
 import ./report
 import ./rules { RequiredPairs }
+import ./soften
 
 // Learns which query parameters each site ignores, and prints LIST without its duplicates. HISTORY
 // is CSV with the columns address and fingerprint. LIST has one address on each line.
 data Options {
   history: cli.File,
   list: cli.File,
-  report: cli.File,              // save the rules and their evidence here, as JSON
-  min_pairs: RequiredPairs = 3,  // the supporting pairs that a rule needs
-  skip_collected: Bool,          // also leave out the documents that HISTORY already has
+  report: cli.File,                     // save the rules and their evidence here, as JSON
+  min_pairs: RequiredPairs = 3,         // the supporting pairs that a rule needs
+  pairs_per_exception: RequiredPairs?,  // allow soft rules, with N pairs for each exception
+  skip_collected: Bool,                 // also leave out the documents that HISTORY already has
 }
 
 Options is cli.Cli {
-  history as "HISTORY", list as "LIST", report as "--report FILE", min_pairs as "--min-pairs N"
+  history as "HISTORY",
+  list as "LIST",
+  report as "--report FILE",
+  min_pairs as "--min-pairs N",
+  pairs_per_exception as "--pairs-per-exception N"
 }
 
 // The ways that a run can fail. Each one holds the message for the user.
@@ -104,9 +110,17 @@ fn save_report(file: cli.File, findings: Findings, removed: [Removal]) {
 
 fn summary(findings: Findings, pruned: Pruned) -> Text {
   rule_count = findings.rules.by_site.map((_, rules) => rules.size).sum()
+  var adopted = rule_count.with_noun("rule", "rules")
+  soft = findings.rules.soft
+  if soft.pairs_per_exception is not none {
+    soft_count = soft.by_site.map((_, rules) => rules.size).sum()
+    adopted.add(" and {soft_count.with_noun("soft rule", "soft rules")}")
+    adopted.add(" with {soft.exceptions.size.with_noun("exception", "exceptions")}")
+  }
+
   listed = (pruned.kept.size + pruned.removed.size).with_noun("address", "addresses")
   kept = pruned.kept.size.with_commas()
-  "adopted {rule_count.with_noun("rule", "rules")}, and kept {kept} of {listed}"
+  "adopted {adopted}, and kept {kept} of {listed}"
 }
 
 fn run(options: Options) -> Text {
@@ -114,8 +128,11 @@ fn run(options: Options) -> Text {
   claim before write_results(report_file, findings, pruned) {
     report_file == options.report
       and findings.rules.required == options.min_pairs
+      and findings.rules.soft.pairs_per_exception == options.pairs_per_exception
       and any read_history_file(file) returned history {
-        file == options.history and findings.rules.history == history
+        file == options.history
+          and findings.rules.history == history
+          and findings.rules.by_site == learn.learn(history, options.min_pairs).rules.by_site
       }
       and any read_list_file(file) returned list {
         collected = if options.skip_collected { findings.rules.history[..] } else { [] }
@@ -133,7 +150,8 @@ fn run(options: Options) -> Text {
   history = read_history_file(options.history)
   list = read_list_file(options.list)
 
-  findings = learn.learn(history, options.min_pairs)
+  var findings = learn.learn(history, options.min_pairs)
+  if options.pairs_per_exception is some(pairs) { findings = soften.soften(findings, pairs) }
   collected = if options.skip_collected { findings.rules.history[..] } else { [] }
   pruned = prune.prune(findings.rules, collected, list)
 

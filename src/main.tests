@@ -168,3 +168,109 @@ test "of two that are unsafe together, the one with more documents wins" with sc
     expect kept(rows, list, "--min-pairs 1") == ["e?x=1", "e?x=2", "f?y=1"]
   })
 }
+
+fn two_visits(pages: [Text], name: Str) -> List<Text> {
+  pages.flat_map(page => ["{page}?{name}=1,{page}", "{page}?{name}=2,{page}"])
+}
+
+const sessions = two_visits(["tea", "jam", "rye"], "sid")
+const changed_news: List<Text> = ["news?sid=1,monday", "news?sid=2,tuesday"]
+const figs: List<Text> = ["figs?sid=8", "figs?sid=9"]
+
+test "a changed page keeps its addresses, and the rest of its site is pruned" with scenarios {
+  with_tool(() => {
+    news: List<Text> = ["news?sid=8", "news?sid=9", "news?sid=8", "news"]
+    expect kept(sessions + changed_news, figs + news, "--pairs-per-exception 3")
+      == ["figs?sid=8", "news?sid=8", "news?sid=9", "news"]
+
+    other_site = "https://b.example/figs?sid=8\nhttps://b.example/figs?sid=9\n"
+    write_file("list", other_site)
+    expect run_command("{usual} --pairs-per-exception 3") == CommandResult {
+      stdout: other_site,
+      stderr: "query-params: adopted 0 rules and 1 soft rule with 1 exception, and kept 2 of 2 addresses\n",
+    }
+  })
+}
+
+test "a changed page still rejects a rule with too few pairs for it, or no option" with scenarios {
+  list = figs + ["tea?sid=1", "tea?sid=2"]
+  with_tool(() => {
+    expect kept(sessions + changed_news, list, "--pairs-per-exception 4") == list
+    expect kept(sessions + changed_news, list) == list
+  })
+}
+
+test "an exception counts once, and only firm rules say what was collected there" with scenarios {
+  rows = sessions + [",monday", ",tuesday", "?sid=1,wednesday", "?sid=2,thursday", "?sid=3,friday"]
+  list: List<Text> = ["tea?sid=9", "?sid=9", "?sid=1", "", "figs", "figs?sid=9"]
+  with_tool(() => {
+    expect kept(rows, list, "--pairs-per-exception 3 --skip-collected") == ["?sid=9", "figs"]
+  })
+}
+
+test "firm rules still apply on an exception" with scenarios {
+  rows = sessions
+    + two_visits(["oat", "nut", "pea"], "tag")
+    + ["news?sid=1&tag=1,monday", "news?sid=2&tag=1,tuesday"]
+  list: List<Text> = [
+    "news?sid=8&tag=1", "news?sid=8&tag=2", "news?sid=9&tag=1", "news?sid=9", "figs?sid=8&tag=1",
+    "figs?sid=9&tag=2",
+  ]
+  with_tool(() => {
+    expect kept(rows, list, "--pairs-per-exception 3")
+      == ["news?sid=8&tag=1", "news?sid=9&tag=1", "figs?sid=8&tag=1"]
+  })
+}
+
+test "tags are learned despite a corrected article, and its number is kept" with scenarios {
+  feed = "utm_source=feed&utm_medium=rss"
+  letter = "utm_source=letter&utm_medium=mail"
+  ad = "utm_source=ad&utm_medium=web"
+  rows: List<Text> = [
+    "read?id=1&{feed},tea",
+    "read?id=1&{letter},tea",
+    "read?id=2&{feed},jam",
+    "read?id=2&{letter},jam",
+    "read?id=3&{feed},rye",
+    "read?id=3&{letter},rye",
+    "read?id=4&{feed},draft",
+    "read?id=4&{letter},corrected",
+  ]
+  list: List<Text> = [
+    "read?id=100&{feed}",
+    "read?id=100",
+    "read?id=101&{feed}",
+    "read?id=101&{ad}",
+    "read?id=4&{ad}",
+    "read?id=4",
+  ]
+  with_tool(() => {
+    expect kept(rows, list, "--pairs-per-exception 3")
+      == ["read?id=100&{feed}", "read?id=101&{feed}", "read?id=4&{ad}", "read?id=4"]
+  })
+}
+
+test "a pair on an exception doesn't count" with scenarios {
+  rows = two_visits(["tea", "jam", "news"], "sid") + ["news?sid=3,corrected"]
+  with_tool(() => { expect kept(rows, figs, "--pairs-per-exception 1") == figs })
+}
+
+test "of two soft rules that don't qualify together, the one with more pairs wins" with scenarios {
+  rows = two_visits(["tea", "jam", "rye"], "x")
+    + two_visits(["oat", "nut", "pea", "yam"], "y")
+    + ["c?x=1,c1", "c?x=2,c2", "d?y=1,d1", "d?y=2,d2", "both?x=1,one", "both?y=1,two"]
+  list: List<Text> = ["e?x=1", "e?x=2", "f?y=1", "f?y=2", "d?y=3", "d?y=4"]
+  with_tool(() => {
+    expect kept(rows, list, "--pairs-per-exception 3")
+      == ["e?x=1", "e?x=2", "f?y=1", "d?y=3", "d?y=4"]
+  })
+}
+
+test "the pairs for each exception have to be an integer of at least 1" with scenarios {
+  with_tool(() => {
+    outcome =
+      run_command("{usual} --pairs-per-exception {each("0", "-1", "1.5", "five", "")}".trim())
+    expect outcome.exit_code == 2 and outcome.stdout == "" and read_file("report") is none
+    expect outcome.stderr.contains("--pairs-per-exception")
+  })
+}
