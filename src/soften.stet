@@ -82,14 +82,24 @@ fn Search.adopt_together(edit self) -> Bool {
       return true
     }
 
-    // The one that picks the article makes the others fall short with it, so only the least
-    // supported go. Taking a share of them keeps the trials few on a site with very many
-    // parameters.
-    var suspects = group.filter(bundle => bundle.names.any(name => short.has(name)))
-    if suspects.is_empty() { suspects = group }
-    dropped = Set.of(suspects.last_items(suspects.size.ceil_div(4)).map(bundle => bundle.names[0]))
+    suspects = group.filter(bundle => bundle.names.any(name => short.has(name)))
+    dropped = least_supported(if suspects.is_empty() { group } else { suspects })
     group.retain(bundle => not dropped.has(bundle.names[0]))
   }
 
   false
+}
+
+// The parameter that picks the article makes others fall short with it, so a group loses only a few
+// bundles at a time. This names the last one, and any before it that fit in a quarter of the
+// holders. The trials then shrink quickly, however many parameters a site has.
+fn least_supported(bundles: [Bundle]) -> Set<Text> {
+  var room = bundles.sum(bundle => bundle.holders.size) / 4, names = Set<Text>()
+  for bundle in reverse bundles {
+    room -= bundle.holders.size
+    if room < 0 and not names.is_empty() { break }
+    names.add(bundle.names[0])
+  }
+
+  names
 }
