@@ -132,7 +132,10 @@ fn run(options: Options) -> Text {
       and any read_history_file(file) returned history {
         file == options.history
           and findings.rules.history == history
-          and findings.rules.by_site == learn.learn(history, options.min_pairs).rules.by_site
+          and identical(
+            findings.rules.by_site,
+            learn.learn(history, options.min_pairs).rules.by_site,
+          )
       }
       and any read_list_file(file) returned list {
         collected = if options.skip_collected { findings.rules.history[..] } else { [] }

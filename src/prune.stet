@@ -1,7 +1,7 @@
 // Applies the rules to a collection list.
 import ./address { Address, Identity, Observation, text_settles_the_parts }
 import ./listing { is_read_from, listing, reads_back }
-import ./rules { Rules, firm_identity }
+import ./rules { Rules, firm_identity, soft_rules_only_merge_more }
 
 pub type Source = list | history
 
@@ -162,6 +162,26 @@ pub proof fn second_run_prints_the_same(
     reads_back(file, list, once, printed)
     prove every at, address in once { address == read_again[at] } by {
       text_settles_the_parts(address, read_again[at])
+    }
+  }
+}
+
+// Whatever is kept with soft rules is kept without them too.
+pub proof fn soft_rules_only_shorten_the_list(
+  firm: Rules,
+  softened: Rules,
+  collected: [Observation],
+  list: [Address],
+  at: Int,
+) {
+  require firm.soft.by_site.is_empty() and identical(firm.by_site, softened.by_site)
+  claim if is_new(softened, collected, list, at) { is_new(firm, collected, list, at) } by {
+    prove every seen in collected { firm.identity(seen.address) != firm.identity(list[at]) } by {
+      soft_rules_only_merge_more(softened, seen.address, list[at])
+    }
+
+    prove every earlier in 0..at { firm.identity(list[earlier]) != firm.identity(list[at]) } by {
+      soft_rules_only_merge_more(softened, list[earlier], list[at])
     }
   }
 }

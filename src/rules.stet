@@ -3,7 +3,8 @@
 part soft_rules
 
 import ./address { Address, Identity, Observation }
-import ./syntax { parts_settle_the_address, pieces_in, site_in, values_in }
+import ./syntax { name_in, parts_settle_the_address, pieces_in, site_in, values_in }
+import ./url_parser { Parameter }
 
 pub type RequiredPairs = Int where it >= 1
 
@@ -137,8 +138,9 @@ pub proof fn sites_without_rules_are_left_alone(rules: Rules, a: Address, b: Add
   require every site, _ in rules.by_site { site != site_in(a.text) }
   require every site, _ in rules.soft.by_site { site != site_in(a.text) }
   claim if rules.identity(a) == rules.identity(b) { a.text == b.text } by {
-    prove pieces_in(a.text) == rules.identity(a).parameters
-    prove pieces_in(b.text) == rules.identity(b).parameters
+    prove rules.identity(b) == firm_identity(rules.by_site, b)
+    prove pieces_in(a.text) == firm_identity(rules.by_site, a).parameters
+    prove pieces_in(b.text) == firm_identity(rules.by_site, b).parameters
     parts_settle_the_address(a.text, b.text)
   }
 }
@@ -158,6 +160,14 @@ pub proof fn few_documents_make_no_rule(rules: Rules, site: Str, name: Str, docu
   } by {
     pigeonhole(
       rules.by_site[site][name],
+      pair => fingerprint_at(rules.history, pair.first),
+      documents,
+    )
+  }
+
+  claim if rules.soft.has(site, name) { documents.size >= rules.required } by {
+    pigeonhole(
+      rules.soft.by_site[site][name].pairs,
       pair => fingerprint_at(rules.history, pair.first),
       documents,
     )

@@ -52,6 +52,10 @@ pub spec fn every_soft_rule_is_supported(
         and soft.pairs_per_exception is some(each)
         and rule.pairs.size >= each * rule.exceptions.size
         and are_separate_support(by_site, soft, history, rule.pairs, site, name)
+        and every pair in rule.pairs {
+          history.get(pair.first) is some(seen)
+            and not soft.exceptions.has(page_of(by_site, soft, seen.address))
+        }
     }
   }
 }
@@ -81,11 +85,130 @@ pub spec fn counts_differences(soft: SoftRules, page: Identity, a: Address, b: A
 
 // Returns none if the soft rules break one of the claims on Rules.
 pub fn Rules.with_soft(take self, take soft: SoftRules) -> Rules? {
+  claim if result is some(rules) {
+    rules.history == (old self).history
+      and rules.required == (old self).required
+      and identical(rules.by_site, (old self).by_site)
+      and rules.soft.pairs_per_exception == (old soft).pairs_per_exception
+  }
+
   if not are_exceptions_real(@by_site, soft, @history) { return none }
   if not are_exceptions_counted(@by_site, soft, @history) { return none }
   if not is_safe(@by_site, soft, @history) { return none }
   if not is_softly_supported(@by_site, soft, @history, @required) { return none }
   Rules { ..self, soft }
+}
+
+// On an exception only firm rules merge addresses, even ones that the history never saw. Elsewhere
+// all of a page merges, and nothing else does.
+pub proof fn soft_rules_stop_at_exceptions(rules: Rules, a: Address, b: Address) {
+  spec page = page_of(rules.by_site, rules.soft, a)
+  claim (rules.identity(a) == rules.identity(b))
+    == if is_exception(rules.by_site, rules.soft, rules.history, page) {
+      firm_identity(rules.by_site, a) == firm_identity(rules.by_site, b)
+    } else {
+      page == page_of(rules.by_site, rules.soft, b)
+    }
+
+  spec other = page_of(rules.by_site, rules.soft, b)
+  identity_stays_on_the_page(rules.by_site, rules.soft, a)
+  identity_stays_on_the_page(rules.by_site, rules.soft, b)
+  prove if rules.identity(a) == rules.identity(b) { page == other }
+  prove if firm_identity(rules.by_site, a) == firm_identity(rules.by_site, b) { page == other }
+}
+
+// Soft rules never part two addresses that the firm ones merge.
+pub proof fn soft_rules_only_merge_more(rules: Rules, a: Address, b: Address) {
+  claim if firm_identity(rules.by_site, a) == firm_identity(rules.by_site, b) {
+    rules.identity(a) == rules.identity(b)
+  }
+
+  identity_stays_on_the_page(rules.by_site, rules.soft, a)
+  identity_stays_on_the_page(rules.by_site, rules.soft, b)
+}
+
+// No exception is overlooked: a soft rule has its pairs for each of any different pages of its site
+// that have a conflict, and on which its parameter differs.
+pub proof fn exceptions_are_outweighed(rules: Rules, site: Str, name: Str, pages: [Identity]) {
+  require rules.soft.has(site, name), pages.all_distinct(page => page)
+  require every page in pages {
+    page.site == site
+      and is_exception(rules.by_site, rules.soft, rules.history, page)
+      and differs_on(rules, page, name)
+  }
+
+  spec rule = rules.soft.by_site[site][name]
+  claim rules.soft.pairs_per_exception is some(each) and rule.pairs.size >= each * pages.size
+
+  prove every page in pages { rules.soft.exceptions.has(page) }
+  prove every page in pages { rule.exceptions.has(page) }
+  pigeonhole(pages, page => page, rule.exceptions.keys())
+}
+
+pub spec fn differs_on(rules: Rules, page: Identity, name: Str) -> Bool {
+  any a in rules.history {
+    any b in rules.history {
+      values_in(a.address.text, name) != values_in(b.address.text, name)
+        and page_of(rules.by_site, rules.soft, a.address) == page
+        and page_of(rules.by_site, rules.soft, b.address) == page
+    }
+  }
+}
+
+// No soft rule rests on a pair from an exception.
+pub proof fn exceptions_give_no_pairs(rules: Rules, site: Str, name: Str, pair: Pair) {
+  require rules.soft.has(site, name) and rules.soft.by_site[site][name].pairs.has(pair)
+  claim rules.history.get(pair.first) is some(seen)
+    and not is_exception(
+      rules.by_site,
+      rules.soft,
+      rules.history,
+      page_of(rules.by_site, rules.soft, seen.address),
+    )
+}
+
+spec fn without_soft(soft: SoftRules, site: Str, pieces: [Text]) -> List<Text> {
+  pieces.filter(piece => not is_soft_piece(soft, site, piece))
+}
+
+spec fn is_soft_piece(soft: SoftRules, site: Str, piece: Str) -> Bool {
+  rules = soft.by_site.get(site) else return false
+  any name, _ in rules { name == name_in(piece) }
+}
+
+// Whichever identity an address has, its page is what's left of that without the soft parameters.
+proof fn identity_stays_on_the_page(by_site: Proposal, soft: SoftRules, address: Address) {
+  spec site = address.parts.site
+  spec page = page_of(by_site, soft, address)
+  claim page.parameters == without_soft(soft, site, firm_identity(by_site, address).parameters)
+  claim page.parameters == without_soft(soft, site, page.parameters)
+  claim if not soft.by_site.has(site) { page == firm_identity(by_site, address) }
+
+  soft_pieces_are_left_out(by_site, soft, site, address.parts.parameters)
+}
+
+proof fn soft_pieces_are_left_out(
+  by_site: Proposal,
+  soft: SoftRules,
+  site: Str,
+  parameters: [Parameter],
+) {
+  require every each in parameters { each.name == name_in(each.text) }
+
+  spec firm = parameters
+    .filter(each => not (by_site.has(site) and by_site[site].has(each.name)))
+    .map(each => each.text)
+  spec page = parameters
+    .filter(
+      each => not (by_site.has(site) and by_site[site].has(each.name))
+        and not (soft.by_site.has(site) and soft.by_site[site].has(each.name))
+    )
+    .map(each => each.text)
+  claim page == without_soft(soft, site, firm) and page == without_soft(soft, site, page)
+
+  if parameters.size > 0 {
+    soft_pieces_are_left_out(by_site, soft, site, parameters[..parameters.size - 1])
+  }
 }
 
 pub fn SoftRules.has(self, site: Str, name: Str) -> Bool {
@@ -163,5 +286,8 @@ fn is_softly_supported(
       and soft.pairs_per_exception is some(each)
       and rule.exceptions.size <= rule.pairs.size / each
       and are_supporting(by_site, soft, history, rule.pairs, site, name)
+      and rule.pairs.all(pair => {
+        not soft.exceptions.has(page_of(by_site, soft, history[pair.first].address))
+      })
   }))
 }

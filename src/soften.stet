@@ -16,7 +16,7 @@ type Search {
 pub fn soften(take findings: Findings, pairs_per_exception: RequiredPairs) -> Findings {
   spec before = (old findings).rules
   claim result.rules.history == before.history and result.rules.required == before.required
-  claim result.rules.by_site == before.by_site
+  claim identical(result.rules.by_site, before.by_site)
   claim result.rules.soft.pairs_per_exception == pairs_per_exception
 
   Findings { rules: firm, rejections } = take findings
