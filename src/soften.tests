@@ -165,6 +165,18 @@ test "every soft rule qualifies, and none could be added" (
   }
 }
 
+test "no two tags that always change together are left out, if they qualify" (
+  crawl: Crawl,
+  required: Required,
+  per_exception: Required,
+) {
+  companion = each(Name.y, Name.z)
+  visits = Crawl { ..crawl, companion }.visits()
+  model = model_of(soften_from(visits, required, per_exception), visits, :one)
+  expect (model.firm + model.soft).has(:x)
+    or not model.adding([:x, companion]).qualifies(required, per_exception)
+}
+
 test "the best supported parameter that qualifies alone gets a soft rule" (crawl: Crawl) {
   found = model_of(soften_from(crawl.visits(), 1, 1), crawl.visits(), :one)
   firm = Model { ..found, soft: [] }
