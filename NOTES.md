@@ -1,5 +1,14 @@
 # Notes
 
+## Open questions
+- With `--skip-collected`, a removal's `duplicate_of` is the history's first row that merges with it, as
+  it always was. So the rows' order can change that name, and with it `soft`, though never the list. And
+  `soft` can be true where another row would have stood for the address under firm rules alone. Should
+  such a row be named first? That would leave fewer removals to check by hand.
+- What if the parameter that picks the article itself qualifies for a soft rule, from pages where it
+  doesn't matter, but not together with the tags? For now the one with more pairs wins, even if that
+  leaves the tags unlearned.
+
 ## Rules that must always hold
 1. The adopted rules, taken together, never merge two observed addresses with different fingerprints.
    On an exception, only firm rules merge addresses, even ones that the history never saw.
@@ -51,7 +60,10 @@
 - No parameter is left out that could be added by itself as a soft rule. One is refused if it would make
   another soft rule fall short.
 - Tags that always change together get soft rules despite a changed page, also where another parameter
-  picks the article.
+  picks the article. They're tried as one, and compete with single parameters by their pairs.
+- Soft rules are adopted in rounds. Where two don't qualify together, their pairs are compared on top of
+  the rules from earlier rounds.
+- The report's exceptions are sorted by site, and then by the first address of their evidence.
 - `together_with` also names an ignored parameter that's only escaped differently in a pair, or stands
   in another place. If two swap places, it names both.
 - Fingerprints are compared exactly, and can't be blank. Spaces around an address or a fingerprint,

@@ -16,11 +16,13 @@ blog.example ignores `utm_source` and `utm_medium`, which only ever change toget
 - **The list** has one address on each line. The first address of each document is printed, as written.
 - **`--min-pairs N`** is the number of supporting pairs that a rule needs, 3 by default. Each has to
   come from a different document.
+- **`--pairs-per-exception N`** allows [soft rules](#soft-rules), so that one changed page doesn't cost
+  a site its rules. N is at least 1, and 5 is a good start.
 - **`--skip-collected`** also leaves out the documents that the history already has.
 - **The report** is JSON. `rules` has each rule's count of pairs, and N of them as its `evidence`.
-  `rejected` has every other parameter in the history, with a `conflict` or `too_few_pairs`.
-  `together_with` names the other parameters in which the pairs differ, so it's empty only for a
-  parameter that was judged alone. `removed` has each pruned address and the one that stands for it.
+  `rejected` has each parameter in the history with no rule, and a `conflict` or `too_few_pairs`.
+  `together_with` names the other parameters in which the pairs differ, so it's empty only where they
+  differ in that one alone. `removed` has each pruned address and the one that stands for it.
 
 It exits with 1 for a mistake in an input, whose line it names, with 2 for a wrong option or a file
 that can't be read as UTF-8, with 3 if output was lost, and with 141 if the list's reader went away.
@@ -29,13 +31,17 @@ A million past addresses and a list of 600,000 took 40 to 55 seconds, and 1.2 GB
 The time for a past address grows with the square of its number of different parameters: one with
 2,000 took 0.3 seconds, and one with 16,000 took 21.
 
+With `--pairs-per-exception`, a million past addresses took 30 to 90 seconds, and up to 0.6 GB more.
+Refused parameters are tried again after each round of new soft rules. So a contrived chain of 200, each
+with pairs only on top of the last, took nearly three minutes beside a refused `id` in every address.
+
 ## How it learns
 A rule says that one site ignores one parameter. A *supporting pair* is two past addresses with the
 same fingerprint that differ in that parameter, and otherwise only in ones that the site also ignores.
 One document is one piece of evidence: a fingerprint gives a rule one pair at most, however many
 addresses or paths had it, and the report counts in the same way. So one much-visited page teaches
 nothing, unless you pass `--min-pairs 1`. A *conflict* is two addresses with different fingerprints that
-the rules would merge, and one is enough to reject a rule.
+the rules would merge, and one is enough to reject a *firm* rule, the only kind there is by default.
 
 Each parameter is tried alone, then on top of the rules so far, and then together with the others that
 lack pairs. The rules are only as good as the history, so `rules` and `removed` are worth a look.
@@ -47,13 +53,36 @@ lack pairs. The rules are only as good as the history, so `rules` and `removed` 
 - Where two parameters are each safe to ignore but not both, the one with more pairs wins, and then the
   first by name. That choice is a guess, and a wrong one loses documents.
 
+## Soft rules
+Front pages change, articles get corrected and fetches fail. With `--pairs-per-exception N`, the firm
+rules are learned as usual, and then the other parameters may get *soft* rules.
+
+    tmp/query-params history.csv list.txt --report tmp/report.json --pairs-per-exception 5
+
+A *page* is all the addresses that both kinds of rule together would merge, and an *exception* is a page
+with a conflict. Only firm rules apply there, even to addresses that the history never saw. An exception
+gives no supporting pairs, and counts once against each soft rule whose parameter differs among its
+observed addresses. A soft rule needs `--min-pairs` pairs, and N for each exception against it.
+
+**Soft rules can lose documents.** A parameter that really matters on only a few pages, such as `page`,
+can get one. That loses documents on pages where the history shows no conflict.
+
+The report gains `pairs_per_exception`, `soft_rules`, each with its number of `exceptions`, and
+`exceptions`, each with its `site`, the `parameters` that it counts against and a conflict as `evidence`.
+In `removed`, `soft` is true where firm rules alone wouldn't merge the address with its `duplicate_of`,
+so those are the ones to check by hand.
+
 ## What's proved
 - The shorter list has exactly the first address of each document, in the list's order and as written,
   apart from spaces around it. On request, the documents that were collected are left out.
 - Every other address has one removal. Its `duplicate_of` merges with it, and is kept or was collected,
-  as `found_in` says.
+  as `found_in` says. With `--pairs-per-exception`, `soft` says whether firm rules alone keep the two
+  apart.
 - Addresses merge exactly when they're on the same site and are written the same, apart from parameters
-  for which that site has a rule. On a site with no rules, only identical addresses merge.
+  for which that site has a rule. On an exception, that has to be a firm rule. On a site with no rules,
+  only identical addresses merge.
+- `--pairs-per-exception` leaves the firm rules as they are, and only shortens the list: two addresses
+  that merge without it also merge with it.
 - No path, query or fragment changes an address's site, and two parameters have one name only if their
   names decode to the same bytes.
 - The printed list reads back as the same addresses. Pruning that with the same rules and options
@@ -71,19 +100,23 @@ that breaks these gets past the checks.
 - The adopted rules, taken together, merge no two observed addresses with different fingerprints.
 - Every rule has the required number of supporting pairs, on its own site and with no fingerprint or
   address in two. So a parameter that was seen with fewer documents than that is never ignored.
+- The pages that are treated as exceptions are exactly those with a conflict. Every soft rule has N pairs
+  for each exception against it, and none of its pairs comes from one.
 - The parts that Python gives join up to exactly the address that it was given. The site, the fragment,
   and each parameter's bounds, name and value are what the text says, as src/syntax.stet defines them.
 
 ## What's only tested
-The generated histories and lists have escapes, ports, fragments, empty pieces, reordered parameters and
-error pages.
+The generated histories and lists have escapes, ports, fragments, empty pieces, reordered parameters,
+error pages and changed pages.
 - That the search finds rules. Against a slow model, it leaves out no parameter that could be added by
   itself, and gives true reasons for its rejections. Where there are conflicts, it may miss a group.
-- Which of two parameters wins, where they aren't safe together.
-- The report as it's saved. Its evidence, counts, `together_with` and removals are compared with
-  generated histories, and the printed list with what its rules give.
+- That the search finds soft rules. It leaves out no parameter that could be added by itself, and finds
+  tags that always change together. It may miss another group.
+- Which of two parameters wins, where they aren't safe together or don't qualify together.
+- The report as it's saved. Its evidence, counts, exceptions, `together_with` and removals are compared
+  with generated histories, and the printed list with what its rules give.
 - That a second run on the same history learns the same rules, and that the order of its rows makes no
-  difference to the rules, the rejections or their evidence.
+  difference to the rules, the exceptions, the rejections or their evidence.
 - Which addresses are refused, and that the others pass the check on Python's parts.
 - Reading the history's CSV, in generated layouts and with generated mistakes.
 - That neither output overwrites an input or the other output, and that the report is replaced all at
