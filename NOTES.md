@@ -1,29 +1,30 @@
 # Notes
 
 ## Open questions
-- With `--skip-collected`, a removal's `duplicate_of` is the history's first row that merges with it, as
-  it always was. So the rows' order can change that name, and with it `soft`, though never the list. And
-  `soft` can be true where another row would have stood for the address under firm rules alone. Should
-  such a row be named first? That would leave fewer removals to check by hand.
-- What if the parameter that picks the article itself qualifies for a soft rule, from pages where it
-  doesn't matter, but not together with the tags? For now the one with more pairs wins, even if that
-  leaves the tags unlearned.
+- `--ignore-fragments` clashes with rule 1 where the history has, say, `/app#/tea` and `/app#/jam` with
+  different fingerprints. Rule 1 wins, so that page keeps its fragments apart. As on an exception, that
+  goes for ones that the history never saw too, since `/app#/rye` is likely another document. The price is
+  that a front page which changed between visits to `/` and `/#top` also keeps `/#comments`. Should only
+  the observed fragments stay apart?
 
 ## Rules that must always hold
 1. The adopted rules, taken together, never merge two observed addresses with different fingerprints.
    On an exception, only firm rules merge addresses, even ones that the history never saw.
+   `--ignore-fragments` counts as a firm rule in both.
 2. No rule is adopted unless as many different documents support it as the pairs that I asked for.
 3. A rule applies only to its own site.
 4. Applying the rules twice gives exactly the same list as applying them once.
 5. No document drops off my list: an address goes only if another stands for it, and the two differ
-   in nothing but parameters that their site ignores.
+   in nothing but parameters that their site ignores and, with `--ignore-fragments`, their fragments.
 6. The shorter list holds only addresses that I wrote, as I wrote them, with their blank and repeated
-   parameters. It has the first address of each document, in my order.
+   parameters and their fragments. It has the first address of each document, in my order.
 7. What the report shows me, with every count and every pair, is true of my history and my list.
 8. `--pairs-per-exception N` only shortens my list: two addresses that merge without it also merge with
    it.
 9. Every soft rule has both the required pairs and N pairs for each exception against it, with all of its
    site's final rules in force. None of those pairs comes from an exception.
+10. `--ignore-fragments` sets aside the fragment and nothing else. Addresses that differ in their site,
+    their path or a parameter that isn't ignored stay apart.
 
 ## Other rules that a user would notice
 - The order of the history's rows, and repeated rows, make no difference to the rules or their evidence.
@@ -36,6 +37,8 @@
   first by name.
 - On a site with conflicts, a group may be missed. Its duplicates then stay on the list.
 - A document that the history already has stays on the list, unless `--skip-collected` is passed.
+  Its `duplicate_of` is then the history's first row that merges with it. So the rows' order can change
+  that name, and with it `soft`, though never the list.
 - A rule covers every path on its site, whichever paths its evidence came from, except that a soft rule
   doesn't apply on an exception.
 - A parameter that was learned as part of a group is also ignored where it appears without the others.
@@ -43,8 +46,15 @@
   rule would merge it with. By itself, it blocks no rule and makes no exception, and it's pruned like any
   other.
 - Only whole query parameters, between `&`s, are ever ignored. Addresses stay apart if they differ in
-  their path (even by a `;jsessionid=`), fragment, letter case, escapes or the order of their other
-  parameters.
+  their path (even by a `;jsessionid=`), letter case, escapes or the order of their other parameters.
+  So do those that differ in their fragment, unless `--ignore-fragments` is passed.
+- The fragment is everything from the first `#`, even if that's all there is. `%23` doesn't start one.
+- `--ignore-fragments` needs no supporting pairs, and plays no part in learning. So two past addresses
+  with different fragments are never a pair, and never reject a rule or make a reported exception.
+- With `--ignore-fragments`, a page includes all of its fragments. If it then has a conflict, soft rules
+  don't apply there, so a few addresses may stay that would go without the option. Fragments are still
+  set aside there, as rule 8 needs, except among addresses that have a conflict under firm rules alone.
+- A different fragment never makes a removal `soft`.
 - A rule covers every use of its parameter, blank or repeated, however its name is escaped. Names are
   case-sensitive, and the report shows them percent-encoded. An empty piece, as in `?a&&b`, is named "",
   and so is one like `=1`.
@@ -62,7 +72,8 @@
 - Tags that always change together get soft rules despite a changed page, also where another parameter
   picks the article. They're tried as one, and compete with single parameters by their pairs.
 - Soft rules are adopted in rounds. Where two don't qualify together, their pairs are compared on top of
-  the rules from earlier rounds.
+  the rules from earlier rounds. The one with more pairs wins, even if it picks the article and that
+  leaves tags unlearned.
 - The report's exceptions are sorted by site, and then by the first address of their evidence.
 - `together_with` also names an ignored parameter that's only escaped differently in a pair, or stands
   in another place. If two swap places, it names both.
