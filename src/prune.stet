@@ -36,7 +36,9 @@ pub spec fn is_new(rules: Rules, collected: [Observation], list: [Address], at: 
 pub spec fn is_marked(rules: Rules, removal: Removal, address: Address, other: Address) -> Bool {
   (removal.soft is none) == (rules.soft.pairs_per_exception is none)
     and if removal.soft is some(soft) {
-      soft == (firm_identity(rules.by_site, address) != firm_identity(rules.by_site, other))
+      soft
+        == (firm_identity(rules.by_site, address).without_fragment()
+          != firm_identity(rules.by_site, other).without_fragment())
     }
 }
 
@@ -130,7 +132,8 @@ pub fn prune(rules: Rules, collected: [Observation], list: [Address]) -> Pruned 
 
 fn removal_of(rules: Rules, address: Address, other: Address, found_in: Source) -> Removal {
   soft = rules.soft.pairs_per_exception.map(
-    _ => firm_identity(rules.by_site, address) != firm_identity(rules.by_site, other)
+    _ => firm_identity(rules.by_site, address).parameters
+      != firm_identity(rules.by_site, other).parameters
   )
   Removal { address: address.text, duplicate_of: other.text, found_in, soft }
 }

@@ -1,6 +1,6 @@
 // The adopted rules. A search proposes them, and they're checked here against the whole history, so
 // the search needs no proof.
-part soft_rules
+part soft_rules, fragments
 
 import ./address { Address, Identity, Observation }
 import ./syntax { name_in, parts_settle_the_address, pieces_in, site_in, values_in }
@@ -20,6 +20,7 @@ pub type Rules {
   pub readonly required: RequiredPairs,
   pub readonly by_site: Proposal,  // the firm rules
   pub readonly soft: SoftRules,
+  pub readonly fragment_conflicts: FragmentConflicts? = none,  // none unless fragments are ignored
 }
   claim never_merges_different_documents(@by_site, @soft, @history)
   claim every_rule_is_supported(@by_site, @history, @required)
@@ -127,7 +128,11 @@ pub fn Rules.has_firm(self, site: Str, name: Str) -> Bool {
 
 pub fn Rules.identity(self, address: Address) -> Identity {
   // A list is pruned by the very identities that were checked against the history.
-  claim result == identity_under(@by_site, @soft, address)
+  claim if not @ignores_fragments() { result == identity_under(@by_site, @soft, address) }
+
+  if @fragment_conflicts is some(conflicts) {
+    return identity_ignoring_fragment(@by_site, @soft, conflicts, address)
+  }
 
   identity_under(@by_site, @soft, address)
 }
@@ -198,8 +203,16 @@ pub fn firm_identity(by_site: Proposal, address: Address) -> Identity {
 // The observations that have one identity. `first` is the position of the first.
 type Merged { first: Size, has_other_address: Bool = false, has_other_fingerprint: Bool = false }
 
+fn Merged.add(edit self, history: [Observation], seen: Observation) {
+  first = history[@first]
+  if seen.address.text != first.address.text { @has_other_address = true }
+  if seen.fingerprint != first.fingerprint { @has_other_fingerprint = true }
+}
+
 // What's merged has to be all one document, or else all one address. That may have been seen with
 // several fingerprints, which is no rule's doing.
+fn Merged.has_conflict(self) -> Bool { @has_other_address and @has_other_fingerprint }
+
 fn is_safe(by_site: Proposal, soft: SoftRules, history: [Observation]) -> Bool {
   claim if result { never_merges_different_documents(by_site, soft, history) }
 
@@ -218,10 +231,8 @@ fn is_safe(by_site: Proposal, soft: SoftRules, history: [Observation]) -> Bool {
       first: position,
     })
 
-    first = history[merged.first]
-    if seen.address.text != first.address.text { merged.has_other_address = true }
-    if seen.fingerprint != first.fingerprint { merged.has_other_fingerprint = true }
-    if merged.has_other_address and merged.has_other_fingerprint { return false }
+    merged.add(history, seen)
+    if merged.has_conflict() { return false }
   }
 
   true

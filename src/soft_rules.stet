@@ -85,6 +85,7 @@ pub spec fn counts_differences(soft: SoftRules, page: Identity, a: Address, b: A
 
 // Returns none if the soft rules break one of the claims on Rules.
 pub fn Rules.with_soft(take self, take soft: SoftRules) -> Rules? {
+  require not @ignores_fragments()  // Their conflicts depend on the soft rules.
   claim if result is some(rules) {
     rules.history == (old self).history
       and rules.required == (old self).required
