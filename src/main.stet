@@ -22,6 +22,7 @@ data Options {
   min_pairs: RequiredPairs = 3,         // the supporting pairs that a rule needs
   pairs_per_exception: RequiredPairs?,  // allow soft rules, with N pairs for each exception
   skip_collected: Bool,                 // also leave out the documents that HISTORY already has
+  ignore_fragments: Bool,               // don't keep addresses apart just for their #fragments
 }
 
 Options is cli.Cli {
@@ -129,6 +130,7 @@ fn run(options: Options) -> Text {
     report_file == options.report
       and findings.rules.required == options.min_pairs
       and findings.rules.soft.pairs_per_exception == options.pairs_per_exception
+      and findings.rules.ignores_fragments() == options.ignore_fragments
       and any read_history_file(file) returned history {
         file == options.history
           and findings.rules.history == history
@@ -155,6 +157,7 @@ fn run(options: Options) -> Text {
 
   var findings = learn.learn(history, options.min_pairs)
   if options.pairs_per_exception is some(pairs) { findings = soften.soften(findings, pairs) }
+  if options.ignore_fragments { findings.rules = (take findings.rules).ignoring_fragments() }
   collected = if options.skip_collected { findings.rules.history[..] } else { [] }
   pruned = prune.prune(findings.rules, collected, list)
 

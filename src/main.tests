@@ -274,3 +274,122 @@ test "the pairs for each exception have to be an integer of at least 1" with sce
     expect outcome.stderr.contains("--pairs-per-exception")
   })
 }
+
+// Each of the list's lines says whether it stays. Unlike `kept`, this takes whole addresses.
+fn expect_pruned(rows: [Text], list: [(Text, Bool)], options: Str) {
+  write_file("history", "address,fingerprint\n{rows.join("\n")}\n")
+  write_file("list", list.map(((address, _)) => "{address}\n").join(""))
+  outcome = run_command("{usual} {options}".trim())
+  expect outcome.exit_code == 0
+  expect outcome.stdout
+    == list.filter(((_, stays)) => stays).map(((address, _)) => "{address}\n").join("")
+}
+
+const news_sessions: List<Text> = [1, 2, 3].flat_map(n => [
+  "https://news.example/read?id={n}&session=a{n},f{n}",
+  "https://news.example/read?id={n}&session=b{n},f{n}",
+])
+
+test "fragments are ignored only on request, even on a site with no history" with scenarios {
+  list: List<(Text, Bool)> = [
+    ("https://blog.example/jam#comments", true),
+    ("https://blog.example/jam", false),
+    ("https://blog.example/rye", true),
+    ("https://blog.example/jam#top", false),
+    ("https://blog.example/rye#", false),
+    ("https://blog.example/tea#comments", true),
+    ("https://blog.example/rye#xtor=RSS-1", false),
+  ]
+  with_tool(() => {
+    expect_pruned(news_sessions, list, "--ignore-fragments")
+    expect read_file("report") is some(saved) and saved.contains(`"ignore_fragments": true`)
+
+    expect_pruned(news_sessions, list.map(((address, _)) => (address, true)), "")
+    expect read_file("report") is some(plain) and not plain.contains("ignore_fragments")
+  })
+}
+
+test "fragments are ignored together with a site's own rules" with scenarios {
+  list: List<(Text, Bool)> = [
+    ("https://news.example/read?id=7&session=x#top", true),
+    ("https://news.example/read?id=7&session=y", false),
+    ("https://news.example/read?id=8#top", true),
+    ("https://news.example/read?id=7#comments", false),
+    ("https://news.example/read?session=z&id=8", false),
+    ("https://blog.example/read?id=7&session=x#top", true),
+    ("https://blog.example/read?id=7&session=y#top", true),
+    ("https://blog.example/read?id=7&session=x", false),
+  ]
+  with_tool(() => expect_pruned(news_sessions, list, "--ignore-fragments"))
+}
+
+test "the fragment starts at the first #, and never at %23" with scenarios {
+  list: List<(Text, Bool)> = [
+    ("https://blog.example/tags/c%23", true),
+    ("https://blog.example/tags/c#", true),
+    ("https://blog.example/tags/c", false),
+    ("https://blog.example/find?q=%231", true),
+    ("https://blog.example/find?q=%232#top", true),
+    ("https://blog.example/find?q=%232", false),
+    ("https://blog.example/tags/c#top?from=feed#2", false),
+    ("http://blog.example/tags/c#top", true),
+  ]
+  with_tool(() => expect_pruned(news_sessions, list, "--ignore-fragments"))
+}
+
+test "a document counts as collected whatever its fragment was" with scenarios {
+  rows = news_sessions + ["https://blog.example/jam#top,j1"]
+  list: List<(Text, Bool)> = [
+    ("https://news.example/read?id=1#comments", false),
+    ("https://news.example/read?id=4#comments", true),
+    ("https://blog.example/jam", false),
+    ("https://news.example/read?id=4&session=x", false),
+    ("https://blog.example/jam#comments", false),
+    ("https://blog.example/rye#top", true),
+  ]
+  with_tool(() => expect_pruned(rows, list, "--skip-collected --ignore-fragments"))
+}
+
+fn story_sessions(second_fragment: Str) -> List<Text> {
+  [1, 2, 3].flat_map(n => [
+    "https://news.example/story/{n}?session=a{n},f{n}",
+    "https://news.example/story/{n}?session=b{n}{second_fragment},f{n}",
+  ])
+}
+
+test "fragments are ignored together with soft rules" with scenarios {
+  rows = story_sessions("")
+    + ["https://news.example/?session=a,monday", "https://news.example/?session=b,tuesday"]
+  list: List<(Text, Bool)> = [
+    ("https://news.example/story/9?session=x#top", true),
+    ("https://news.example/story/9?session=y", false),
+    ("https://news.example/story/8#top", true),
+    ("https://news.example/story/9#comments", false),
+    ("https://news.example/story/8", false),
+  ]
+  with_tool(() => expect_pruned(rows, list, "--ignore-fragments --pairs-per-exception 3"))
+}
+
+test "ignoring fragments makes no supporting pairs" with scenarios {
+  list: List<(Text, Bool)> = [
+    ("https://news.example/story/9?session=x#top", true),
+    ("https://news.example/story/9?session=y", true),
+    ("https://news.example/story/9?session=x", false),
+  ]
+  with_tool(() => expect_pruned(story_sessions("#top"), list, "--ignore-fragments"))
+}
+
+test "where fragments gave different documents, only the same one was collected" with scenarios {
+  rows: List<Text> = ["app#/tea,tea", "app#/jam,jam", "about#top,about"]
+  list: List<Text> = ["app#/jam", "app#/rye", "about", "app#/oat"]
+  with_tool(() => {
+    expect kept(rows, list, "--ignore-fragments") == list
+    expect kept(rows, list, "--ignore-fragments --skip-collected") == ["app#/rye", "app#/oat"]
+  })
+}
+
+test "--ignore-fragments takes no value" with scenarios {
+  with_tool(() => {
+    expect run_command("{usual} --ignore-fragments=yes").exit_code == 2
+  })
+}

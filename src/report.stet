@@ -5,10 +5,11 @@ import ./learn { Findings, Rejection }
 import ./prune { Removal }
 import ./rules { Pair, Rules }
 
-// The optional fields are left out unless soft rules were asked for.
+// The optional fields are left out unless their option was given.
 data Report {
   required_pairs: Int,
   pairs_per_exception: Int?,
+  ignore_fragments: Bool?,
   rules: List<Rule>,
   soft_rules: List<Rule>?,
   exceptions: List<Exception>?,
@@ -43,6 +44,7 @@ pub fn to_json(findings: Findings, removed: [Removal]) -> Text {
   report = Report {
     required_pairs: rules.required,
     pairs_per_exception,
+    ignore_fragments: if rules.ignores_fragments() { true } else { none },
     rules: show_firm_rules(rules),
     soft_rules: pairs_per_exception.map(_ => show_soft_rules(rules)),
     exceptions: pairs_per_exception.map(_ => show_exceptions(rules)),
