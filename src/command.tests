@@ -1,7 +1,10 @@
 // Runs the real main on generated files, and holds all that it prints and saves against the model.
 import json { Json }
 import server/scenarios { read_file, run_command, write_file }
-import ./corpus { Corpus, Crawl, Link, Name, Site, Visit, Wanted, csv_rows, parameter_named }
+import ./corpus {
+  Corpus, Crawl, Link, Name, Site, Visit, Wanted, csv_rows, parameter_named,
+  with_fragments_mattering_on,
+}
 import ./main
 import ./model { Model, Required, is_safe, support }
 
@@ -9,6 +12,7 @@ import ./model { Model, Required, is_safe, support }
 data Saved is Json {
   required_pairs: Int,
   pairs_per_exception: Int?,
+  ignore_fragments: Bool = false,
   rules: List<SavedRule>,
   soft_rules: List<SavedRule> = [],
   removed: List<SavedRemoval>,
@@ -42,15 +46,20 @@ fn Saved.model(self, visits: [Visit], site: Site) -> Model {
 
 fn Saved.removal(self, link: Link, other: Link, found_in: Str) -> SavedRemoval {
   firm = names_on(@rules, link.site)
-  soft = @pairs_per_exception.map(_ => link.without(firm) != other.without(firm))
+  soft = @pairs_per_exception.map(_ => link.without(firm).query != other.without(firm).query)
   SavedRemoval { address: link.text(), duplicate_of: other.text(), found_in, soft }
+}
+
+fn Saved.document(self, visits: [Visit], link: Link) -> (Link, Link?) {
+  model = @model(visits, link.site)
+  if @ignore_fragments { model.document_ignoring_fragment(link) } else { model.document(link) }
 }
 
 data Expected { kept: List<Link> = [], removed: List<SavedRemoval> = [] }
 
 // What a curator would get by applying the saved rules by hand.
 fn Saved.applied_to(self, visits: [Visit], list: [Link], collected: [Link]) -> Expected {
-  documents = Map.of(collected + list, link => (link, @model(visits, link.site).document(link)))
+  documents = Map.of(collected + list, link => (link, @document(visits, link)))
   var expected = Expected {}
   for link in list {
     if collected.first_where(each => documents[each] == documents[link]) is some(other) {
@@ -141,5 +150,77 @@ test "soft rules only shorten the list, as the saved ones say, and a second run 
 
     write_file("shorter", once.stdout)
     expect run_command("history shorter {options}").stdout == once.stdout
+  })
+}
+
+// The part of the report that says what was learned.
+fn saved_findings() -> Text {
+  report = read_file("report") else panic("the report wasn't saved")
+  from_rules = report.cut_text(`"rules":`).1 else panic("the report has rules")
+  from_rules.cut_text(`"removed":`).0
+}
+
+test "ignoring fragments learns the same, prunes as the model does, and prints the same again" (
+  crawl: Crawl,
+  matter_on: Bool?,
+  wanted: Crawl,
+  allows_soft: Bool,
+  skips_collected: Bool,
+) with scenarios {
+  set_time_limit(120s)
+  visits = with_fragments_mattering_on(crawl.visits(), matter_on)
+  list = wanted.visits().map(visit => visit.link)
+  other_options = "--report report --min-pairs 1"
+    + (if allows_soft { " --pairs-per-exception 1" } else { "" })
+    + (if skips_collected { " --skip-collected" } else { "" })
+  options = "{other_options} --ignore-fragments"
+
+  scenarios.run(main.main, autostart: false, () => {
+    write_file("history", "address,fingerprint\n{csv_rows(visits).join("\n")}")
+    write_file("list", written(list, :plain))
+    expect run_command("history list {other_options}").exit_code == 0
+    learned = saved_findings()
+    once = run_command("history list {options}")
+    expect once.exit_code == 0 and saved_findings() == learned
+
+    saved = saved_report()
+    expect saved.ignore_fragments
+    collected = if skips_collected { visits.map(visit => visit.link) } else { [] }
+    expected = saved.applied_to(visits, list, collected)
+    expect once.stdout == written(expected.kept, :plain)
+    expect saved.removed == expected.removed
+
+    write_file("shorter", once.stdout)
+    expect run_command("history shorter {options}").stdout == once.stdout
+  })
+}
+
+test "ignoring fragments loses no observed document, and soft rules still only shorten the list" (
+  crawl: Crawl,
+  matter_on: Bool?,
+  wanted: Crawl,
+) with scenarios {
+  set_time_limit(120s)
+  visits = with_fragments_mattering_on(crawl.visits(), matter_on)
+  list = (wanted.visits() + visits).map(visit => visit.link)
+  options = "history list --report report --min-pairs 1 --ignore-fragments"
+
+  scenarios.run(main.main, autostart: false, () => {
+    write_file("history", "address,fingerprint\n{csv_rows(visits).join("\n")}")
+    write_file("list", written(list, :plain))
+    longer = run_command(options).stdout.lines().map(line => copy line)
+    firm_removals = saved_report().removed
+    expect run_command("{options} --pairs-per-exception 1").stdout
+      .lines()
+      .all(line => longer.has(line))
+
+    for removed in [firm_removals, saved_report().removed] {
+      stands_for = Map.of(removed, removal => (removal.address, removal.duplicate_of))
+      for _, merged in visits.group_by(
+        visit => stands_for.get(visit.link.text()) else visit.link.text()
+      ) {
+        expect merged.all(a => merged.all(b => a.link == b.link or a.fingerprint == b.fingerprint))
+      }
+    }
   })
 }

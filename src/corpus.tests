@@ -57,6 +57,8 @@ pub fn Link.without(self, names: [Name]) -> Link {
   Link { ..self, query: @query.filter(piece => not names.has(piece.name)) }
 }
 
+pub fn Link.without_fragment(self) -> Link { Link { ..self, fragment: :absent } }
+
 pub fn Link.values(self, name: Name) -> List<Value> {
   @query.filter(piece => piece.name == name).map(piece => piece.value)
 }
@@ -171,6 +173,17 @@ pub fn Crawl.visits(self) -> List<Visit> {
     }
 
     Visit { link, fingerprint }
+  })
+}
+
+// Generated fingerprints depend on the fragment. This leaves that so on one path at most.
+pub fn with_fragments_mattering_on(visits: [Visit], page: Bool?) -> List<Visit> {
+  visits.map(visit => {
+    is_anchor = page != visit.link.page
+    Visit {
+      ..visit,
+      fingerprint: if is_anchor { visit.fingerprint.cut('#').0 } else { visit.fingerprint },
+    }
   })
 }
 

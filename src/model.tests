@@ -75,6 +75,21 @@ pub fn Model.document(self, link: Link) -> (Link, Link?) {
   (page, if @exceptions().has(page) { link.without(@firm) } else { none })
 }
 
+// The same with --ignore-fragments. It sets aside as much as it can without a conflict.
+pub fn Model.document_ignoring_fragment(self, link: Link) -> (Link, Link?) {
+  page = @page(link).without_fragment()
+  if not @conflicts_around(link, @firm + @soft) { return (page, none) }
+
+  firm = link.without(@firm)
+  (page, if @conflicts_around(link, @firm) { firm } else { firm.without_fragment() })
+}
+
+fn Model.conflicts_around(self, link: Link, ignored: [Name]) -> Bool {
+  rest = link.without(ignored).without_fragment()
+  seen = @visits.filter(visit => visit.link.without(ignored).without_fragment() == rest)
+  seen.any(a => seen.any(b => a.link != b.link and a.fingerprint != b.fingerprint))
+}
+
 pub fn learn_from(visits: [Visit], required: Required) -> Findings {
   learn.learn(history_of(csv_rows(visits)), required)
 }
