@@ -21,7 +21,13 @@ pub data Observation { address: Address, fingerprint: Text }
 // *merged*: they're taken for one document.
 pub data Identity { site: Text, base: Text, parameters: List<Text>, fragment: Text }
 
-pub fn Identity.without_fragment(take self) -> Identity { Identity { ..self, fragment: "" } }
+pub fn Identity.without_fragment(take self) -> Identity {
+  spec whole = old self
+  claim result.site == whole.site and result.base == whole.base
+  claim result.parameters == whole.parameters and result.fragment == ""
+
+  Identity { ..self, fragment: "" }
+}
 
 // `index` is the address's position in the list that was given.
 pub data InvalidAddress { index: Size, reason: Text }

@@ -5,7 +5,40 @@ part of rules
 // The pages that have a conflict once fragments are set aside.
 pub data FragmentConflicts { under_all_rules: Set<Identity>, under_firm_rules: Set<Identity> }
 
+// Two different observed addresses with different fingerprints are on this page, apart from their
+// fragments.
+pub spec fn has_fragment_conflict(
+  by_site: Proposal,
+  soft: SoftRules,
+  history: [Observation],
+  page: Identity,
+) -> Bool {
+  any a in history {
+    any b in history {
+      a.address.text != b.address.text
+        and a.fingerprint != b.fingerprint
+        and page_of(by_site, soft, a.address).without_fragment() == page
+        and page_of(by_site, soft, b.address).without_fragment() == page
+    }
+  }
+}
+
+pub spec fn are_fragment_conflicts(
+  pages: Set<Identity>,
+  by_site: Proposal,
+  soft: SoftRules,
+  history: [Observation],
+) -> Bool {
+  every page: Identity {
+    pages.has(page) == has_fragment_conflict(by_site, soft, history, page)
+  }
+}
+
 pub fn Rules.ignoring_fragments(take self) -> Rules {
+  // What was learned stays as it is.
+  claim identical(result, Rules { ..old self, fragment_conflicts: result.fragment_conflicts })
+  claim result.ignores_fragments()
+
   conflicts = FragmentConflicts {
     under_all_rules: find_fragment_conflicts(@by_site, @soft, @history),
     under_firm_rules: find_fragment_conflicts(@by_site, no_soft_rules, @history),
@@ -15,6 +48,113 @@ pub fn Rules.ignoring_fragments(take self) -> Rules {
 }
 
 pub fn Rules.ignores_fragments(self) -> Bool { @fragment_conflicts is not none }
+
+// With fragments ignored or not, no two observed documents are ever taken for one.
+pub proof fn observed_documents_stay_apart(rules: Rules, a: Observation, b: Observation) {
+  require rules.history.has(a), rules.history.has(b)
+  require a.address.text != b.address.text, a.fingerprint != b.fingerprint
+  claim rules.identity(a.address) != rules.identity(b.address)
+
+  if rules.ignores_fragments() {
+    spec page = page_of(rules.by_site, rules.soft, a.address).without_fragment()
+    spec firm_page = firm_identity(rules.by_site, a.address).without_fragment()
+    prove if page == page_of(rules.by_site, rules.soft, b.address).without_fragment() {
+      has_fragment_conflict(rules.by_site, rules.soft, rules.history, page)
+    }
+
+    identity_stays_on_the_page(rules.by_site, no_soft_rules, a.address)
+    identity_stays_on_the_page(rules.by_site, no_soft_rules, b.address)
+    prove if firm_page == firm_identity(rules.by_site, b.address).without_fragment() {
+      has_fragment_conflict(rules.by_site, no_soft_rules, rules.history, firm_page)
+    }
+
+    prove identity_under(rules.by_site, rules.soft, a.address)
+      != identity_under(rules.by_site, rules.soft, b.address)
+    identity_stays_on_the_page(rules.by_site, rules.soft, a.address)
+    identity_stays_on_the_page(rules.by_site, rules.soft, b.address)
+    prove firm_identity(rules.by_site, a.address) != firm_identity(rules.by_site, b.address)
+    fragments_count_only_in_conflicts(rules, a.address, b.address)
+  }
+}
+
+// Nothing but the fragment is set aside, and on a page with no conflict it always is.
+pub proof fn fragments_count_only_in_conflicts(rules: Rules, a: Address, b: Address) {
+  require rules.ignores_fragments()
+
+  spec page = page_of(rules.by_site, rules.soft, a).without_fragment()
+  spec firm_page = firm_identity(rules.by_site, a).without_fragment()
+  spec other = page_of(rules.by_site, rules.soft, b).without_fragment()
+  claim if rules.identity(a) == rules.identity(b) { page == other }
+  claim (rules.identity(a) == rules.identity(b))
+    == if not has_fragment_conflict(rules.by_site, rules.soft, rules.history, page) {
+      page == other
+    } else if not has_fragment_conflict(rules.by_site, no_soft_rules, rules.history, firm_page) {
+      firm_page == firm_identity(rules.by_site, b).without_fragment()
+    } else {
+      firm_identity(rules.by_site, a) == firm_identity(rules.by_site, b)
+    }
+
+  identity_stays_on_the_page(rules.by_site, rules.soft, a)
+  identity_stays_on_the_page(rules.by_site, rules.soft, b)
+  prove if rules.identity(a) == rules.identity(b) { page == other }
+  firm_rules_stay_on_the_page(rules.by_site, rules.soft, a, b)
+}
+
+// No fragment gets an address past an exception.
+pub proof fn exceptions_cover_every_fragment(
+  rules: Rules,
+  exception: Identity,
+  a: Address,
+  b: Address,
+) {
+  require rules.ignores_fragments()
+  require is_exception(rules.by_site, rules.soft, rules.history, exception)
+  require page_of(rules.by_site, rules.soft, a).without_fragment() == exception.without_fragment()
+  claim if rules.identity(a) == rules.identity(b) {
+    firm_identity(rules.by_site, a).without_fragment()
+      == firm_identity(rules.by_site, b).without_fragment()
+  }
+
+  fragments_count_only_in_conflicts(rules, a, b)
+}
+
+// With fragments ignored or not, what merges without soft rules also merges with them.
+pub proof fn softening_parts_nothing(firm: Rules, softened: Rules, a: Address, b: Address) {
+  require firm.soft.by_site.is_empty() and identical(firm.by_site, softened.by_site)
+  require firm.ignores_fragments() == softened.ignores_fragments()
+  require if firm.ignores_fragments() { firm.history == softened.history }
+  claim if firm.identity(a) == firm.identity(b) { softened.identity(a) == softened.identity(b) }
+
+  if firm.ignores_fragments() {
+    spec firm_page = firm_identity(firm.by_site, a).without_fragment()
+    prove every seen in firm.history {
+      page_of(firm.by_site, firm.soft, seen.address)
+        == page_of(firm.by_site, no_soft_rules, seen.address)
+    }
+
+    prove page_of(firm.by_site, firm.soft, a).without_fragment() == firm_page
+    prove page_of(firm.by_site, firm.soft, b) == firm_identity(firm.by_site, b)
+    prove has_fragment_conflict(firm.by_site, firm.soft, firm.history, firm_page)
+      == has_fragment_conflict(firm.by_site, no_soft_rules, firm.history, firm_page)
+    prove has_fragment_conflict(softened.by_site, no_soft_rules, softened.history, firm_page)
+      == has_fragment_conflict(firm.by_site, no_soft_rules, firm.history, firm_page)
+    fragments_count_only_in_conflicts(firm, a, b)
+    fragments_count_only_in_conflicts(softened, a, b)
+    firm_rules_stay_on_the_page(softened.by_site, softened.soft, a, b)
+  } else {
+    soft_rules_only_merge_more(softened, a, b)
+  }
+}
+
+proof fn firm_rules_stay_on_the_page(by_site: Proposal, soft: SoftRules, a: Address, b: Address) {
+  claim if firm_identity(by_site, a).without_fragment()
+      == firm_identity(by_site, b).without_fragment() {
+    page_of(by_site, soft, a).without_fragment() == page_of(by_site, soft, b).without_fragment()
+  }
+
+  identity_stays_on_the_page(by_site, soft, a)
+  identity_stays_on_the_page(by_site, soft, b)
+}
 
 // A conflict stops the soft rules first, since they may not part what would merge without them. If
 // it's still there, the fragment counts too.
@@ -37,8 +177,45 @@ fn find_fragment_conflicts(
   soft: SoftRules,
   history: [Observation],
 ) -> Set<Identity> {
+  claim are_fragment_conflicts(result, by_site, soft, history)
+
   var by_page = Map<Identity, Merged>(), conflicts = Set<Identity>()
   for position, seen in history {
+    invariant every earlier in history[..position] {
+      page = page_of(by_site, soft, earlier.address).without_fragment()
+      by_page.get(page) is some(merged)
+        and merged.first < history.size
+        and (merged.has_other_address or history[merged.first].address.text == earlier.address.text)
+        and (merged.has_other_fingerprint
+          or history[merged.first].fingerprint == earlier.fingerprint)
+    }
+
+    invariant every page, merged in by_page {
+      merged.first < history.size
+        and page_of(by_site, soft, history[merged.first].address).without_fragment() == page
+        and (not merged.has_conflict() or conflicts.has(page))
+    }
+
+    invariant every page, merged in by_page {
+      if merged.has_other_address {
+        any other in history {
+          page_of(by_site, soft, other.address).without_fragment() == page
+            and other.address.text != history[merged.first].address.text
+        }
+      }
+    }
+
+    invariant every page, merged in by_page {
+      if merged.has_other_fingerprint {
+        any other in history {
+          page_of(by_site, soft, other.address).without_fragment() == page
+            and other.fingerprint != history[merged.first].fingerprint
+        }
+      }
+    }
+
+    invariant every page in conflicts { has_fragment_conflict(by_site, soft, history, page) }
+
     page = page_of(by_site, soft, seen.address).without_fragment()
     edit merged = by_page.get_or_insert(page, Merged { first: position })
     merged.add(history, seen)

@@ -1,7 +1,7 @@
 // Applies the rules to a collection list.
 import ./address { Address, Identity, Observation, text_settles_the_parts }
 import ./listing { is_read_from, listing, reads_back }
-import ./rules { Rules, firm_identity, soft_rules_only_merge_more }
+import ./rules { Rules, firm_identity, softening_parts_nothing }
 
 pub type Source = list | history
 
@@ -178,13 +178,15 @@ pub proof fn soft_rules_only_shorten_the_list(
   at: Int,
 ) {
   require firm.soft.by_site.is_empty() and identical(firm.by_site, softened.by_site)
+  require firm.ignores_fragments() == softened.ignores_fragments()
+  require if firm.ignores_fragments() { firm.history == softened.history }
   claim if is_new(softened, collected, list, at) { is_new(firm, collected, list, at) } by {
     prove every seen in collected { firm.identity(seen.address) != firm.identity(list[at]) } by {
-      soft_rules_only_merge_more(softened, seen.address, list[at])
+      softening_parts_nothing(firm, softened, seen.address, list[at])
     }
 
     prove every earlier in 0..at { firm.identity(list[earlier]) != firm.identity(list[at]) } by {
-      soft_rules_only_merge_more(softened, list[earlier], list[at])
+      softening_parts_nothing(firm, softened, list[earlier], list[at])
     }
   }
 }

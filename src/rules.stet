@@ -3,7 +3,7 @@
 part soft_rules, fragments
 
 import ./address { Address, Identity, Observation }
-import ./syntax { name_in, parts_settle_the_address, pieces_in, site_in, values_in }
+import ./syntax { base_in, name_in, parts_settle_the_address, pieces_in, site_in, values_in }
 import ./url_parser { Parameter }
 
 pub type RequiredPairs = Int where it >= 1
@@ -27,6 +27,10 @@ pub type Rules {
   claim exceptions_are_real(@by_site, @soft, @history)
   claim every_soft_rule_is_supported(@by_site, @soft, @history, @required)
   claim every_exception_is_counted(@by_site, @soft, @history)
+  claim if @fragment_conflicts is some(conflicts) {
+    are_fragment_conflicts(conflicts.under_all_rules, @by_site, @soft, @history)
+      and are_fragment_conflicts(conflicts.under_firm_rules, @by_site, no_soft_rules, @history)
+  }
 
 // Two observed addresses with different fingerprints never have the same identity.
 pub spec fn never_merges_different_documents(
@@ -138,11 +142,21 @@ pub fn Rules.identity(self, address: Address) -> Identity {
 }
 
 // What was learned elsewhere never costs a site an address: on one with no rules of its own, only
-// the very same text merges.
+// the very same text merges, apart from its fragment if those are ignored.
 pub proof fn sites_without_rules_are_left_alone(rules: Rules, a: Address, b: Address) {
   require every site, _ in rules.by_site { site != site_in(a.text) }
   require every site, _ in rules.soft.by_site { site != site_in(a.text) }
-  claim if rules.identity(a) == rules.identity(b) { a.text == b.text } by {
+  claim if rules.identity(a) == rules.identity(b) {
+    base_in(a.text) == base_in(b.text) and pieces_in(a.text) == pieces_in(b.text)
+  } by {
+    prove rules.identity(b).parameters == firm_identity(rules.by_site, b).parameters
+    prove pieces_in(a.text) == firm_identity(rules.by_site, a).parameters
+    prove pieces_in(b.text) == firm_identity(rules.by_site, b).parameters
+  }
+
+  claim if not rules.ignores_fragments() and rules.identity(a) == rules.identity(b) {
+    a.text == b.text
+  } by {
     prove rules.identity(b) == firm_identity(rules.by_site, b)
     prove pieces_in(a.text) == firm_identity(rules.by_site, a).parameters
     prove pieces_in(b.text) == firm_identity(rules.by_site, b).parameters

@@ -91,6 +91,7 @@ pub fn Rules.with_soft(take self, take soft: SoftRules) -> Rules? {
       and rules.required == (old self).required
       and identical(rules.by_site, (old self).by_site)
       and rules.soft.pairs_per_exception == (old soft).pairs_per_exception
+      and not rules.ignores_fragments()
   }
 
   if not are_exceptions_real(@by_site, soft, @history) { return none }
@@ -103,6 +104,8 @@ pub fn Rules.with_soft(take self, take soft: SoftRules) -> Rules? {
 // On an exception only firm rules merge addresses, even ones that the history never saw. Elsewhere
 // all of a page merges, and nothing else does.
 pub proof fn soft_rules_stop_at_exceptions(rules: Rules, a: Address, b: Address) {
+  require not rules.ignores_fragments()
+
   spec page = page_of(rules.by_site, rules.soft, a)
   claim (rules.identity(a) == rules.identity(b))
     == if is_exception(rules.by_site, rules.soft, rules.history, page) {
@@ -120,6 +123,7 @@ pub proof fn soft_rules_stop_at_exceptions(rules: Rules, a: Address, b: Address)
 
 // Soft rules never part two addresses that the firm ones merge.
 pub proof fn soft_rules_only_merge_more(rules: Rules, a: Address, b: Address) {
+  require not rules.ignores_fragments()
   claim if firm_identity(rules.by_site, a) == firm_identity(rules.by_site, b) {
     rules.identity(a) == rules.identity(b)
   }
