@@ -70,9 +70,6 @@ pub proof fn observed_documents_stay_apart(rules: Rules, a: Observation, b: Obse
 
     prove identity_under(rules.by_site, rules.soft, a.address)
       != identity_under(rules.by_site, rules.soft, b.address)
-    identity_stays_on_the_page(rules.by_site, rules.soft, a.address)
-    identity_stays_on_the_page(rules.by_site, rules.soft, b.address)
-    prove firm_identity(rules.by_site, a.address) != firm_identity(rules.by_site, b.address)
     fragments_count_only_in_conflicts(rules, a.address, b.address)
   }
 }
@@ -134,10 +131,6 @@ pub proof fn softening_parts_nothing(firm: Rules, softened: Rules, a: Address, b
 
     prove page_of(firm.by_site, firm.soft, a).without_fragment() == firm_page
     prove page_of(firm.by_site, firm.soft, b) == firm_identity(firm.by_site, b)
-    prove has_fragment_conflict(firm.by_site, firm.soft, firm.history, firm_page)
-      == has_fragment_conflict(firm.by_site, no_soft_rules, firm.history, firm_page)
-    prove has_fragment_conflict(softened.by_site, no_soft_rules, softened.history, firm_page)
-      == has_fragment_conflict(firm.by_site, no_soft_rules, firm.history, firm_page)
     fragments_count_only_in_conflicts(firm, a, b)
     fragments_count_only_in_conflicts(softened, a, b)
     firm_rules_stay_on_the_page(softened.by_site, softened.soft, a, b)
