@@ -19,6 +19,8 @@ blog.example ignores `utm_source` and `utm_medium`, which only ever change toget
 - **`--pairs-per-exception N`** allows [soft rules](#soft-rules), so that one changed page doesn't cost
   a site its rules. N is at least 1, and 5 is a good start.
 - **`--skip-collected`** also leaves out the documents that the history already has.
+- **`--ignore-fragments`** [sets fragments aside](#fragments), so that `/jam#comments` and `/jam` are
+  duplicates.
 - **The report** is JSON. `rules` has each rule's count of pairs, and N of them as its `evidence`.
   `rejected` has each parameter in the history with no rule, and a `conflict` or `too_few_pairs`.
   `together_with` names the other parameters in which the pairs differ, so it's empty only where they
@@ -34,6 +36,9 @@ The time for a past address grows with the square of its number of different par
 With `--pairs-per-exception`, a million past addresses took 30 to 90 seconds, and up to 0.6 GB more.
 Refused parameters are tried again after each round of new soft rules. So a contrived chain of 200, each
 with pairs only on top of the last, took nearly three minutes beside a refused `id` in every address.
+
+With `--ignore-fragments`, a million past addresses and a list of 1,250,000 took about 50 seconds, which
+is up to 5 more than without it.
 
 ## How it learns
 A rule says that one site ignores one parameter. A *supporting pair* is two past addresses with the
@@ -72,17 +77,39 @@ The report gains `pairs_per_exception`, `soft_rules`, each with its number of `e
 In `removed`, `soft` is true where firm rules alone wouldn't merge the address with its `duplicate_of`,
 so those are the ones to check by hand.
 
+## Fragments
+Links from feeds and browsers often end in `#comments`, `#top` or `#xtor=RSS-1`.
+
+    tmp/query-params history.csv list.txt --report tmp/report.json --ignore-fragments
+
+This sets aside everything from the first `#`, on every site, with no need for supporting pairs. It works
+together with both kinds of rule and with `--skip-collected`, and the rules are learned as usual. The
+address that stays is printed with its fragment. The report gains `ignore_fragments`, and a different
+fragment doesn't make a removal `soft`.
+
+Two past addresses with different fingerprints are still never merged. If the history has such a conflict
+on a page, taken with all of its fragments, that page is pruned with more care, even for addresses that
+the history never saw:
+- Soft rules don't apply there. So a few addresses may stay that would go without the option.
+- Where the conflict remains under firm rules alone, as with `/app#/tea` and `/app#/jam`, different
+  fragments stay apart. The report doesn't list those pages.
+
+**The option can lose documents,** where the fragment picks the document and the history shows no conflict.
+
 ## What's proved
 - The shorter list has exactly the first address of each document, in the list's order and as written,
   apart from spaces around it. On request, the documents that were collected are left out.
 - Every other address has one removal. Its `duplicate_of` merges with it, and is kept or was collected,
   as `found_in` says. With `--pairs-per-exception`, `soft` says whether firm rules alone keep the two
-  apart.
-- Addresses merge exactly when they're on the same site and are written the same, apart from parameters
-  for which that site has a rule. On an exception, that has to be a firm rule. On a site with no rules,
-  only identical addresses merge.
+  apart, whatever their fragments.
+- Without `--ignore-fragments`, addresses merge exactly when they're on the same site and are written the
+  same, apart from parameters for which that site has a rule. On an exception, that has to be a firm rule.
+  On a site with no rules, only identical addresses merge.
+- With it, they may also differ in their fragments, and in nothing else. All such addresses merge, except
+  on a page with a conflict, as described above. No fragment gets an address past an exception, and the
+  option never merges two observed addresses with different fingerprints.
 - `--pairs-per-exception` leaves the firm rules as they are, and only shortens the list: two addresses
-  that merge without it also merge with it.
+  that merge without it also merge with it. That holds with `--ignore-fragments` too.
 - No path, query or fragment changes an address's site, and two parameters have one name only if their
   names decode to the same bytes.
 - The printed list reads back as the same addresses. Pruning that with the same rules and options
@@ -115,6 +142,7 @@ error pages and changed pages.
 - Which of two parameters wins, where they aren't safe together or don't qualify together.
 - The report as it's saved. Its evidence, counts, exceptions, `together_with` and removals are compared
   with generated histories, and the printed list with what its rules give.
+- That `--ignore-fragments` leaves the report's rules, rejections and exceptions as they are.
 - That a second run on the same history learns the same rules, and that the order of its rows makes no
   difference to the rules, the exceptions, the rejections or their evidence.
 - Which addresses are refused, and that the others pass the check on Python's parts.
