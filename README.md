@@ -90,36 +90,42 @@ fragment doesn't make a removal `soft`.
 Two past addresses with different fingerprints are still never merged. If the history has such a conflict
 on a page, taken with all of its fragments, that page is pruned with more care, even for addresses that
 the history never saw:
-- Soft rules don't apply there. So a few addresses may stay that would go without the option.
+- Soft rules don't apply there. So addresses may stay that would go without the option.
 - Where the conflict remains under firm rules alone, as with `/app#/tea` and `/app#/jam`, different
   fragments stay apart. The report doesn't list those pages.
 
-**The option can lose documents,** where the fragment picks the document and the history shows no conflict.
+**The option can lose documents,** where the fragment picks the document and the history shows no conflict
+under firm rules alone. A conflict between `/app?s=1#/tea` and `/app?s=2#/jam` isn't enough, unless `s` has
+a firm rule: `/app?s=3#/tea` and `/app?s=3#/jam` are still taken for duplicates.
 
 ## What's proved
-- The shorter list has exactly the first address of each document, in the list's order and as written,
-  apart from spaces around it. On request, the documents that were collected are left out.
-- Every other address has one removal. Its `duplicate_of` merges with it, and is kept or was collected,
-  as `found_in` says. With `--pairs-per-exception`, `soft` says whether firm rules alone keep the two
-  apart, whatever their fragments.
+Two addresses *merge* when the rules and your options make them duplicates. That doesn't prove that they
+give the same document. Only the exact addresses in the history are safe from a wrong merge.
+
+- Of the addresses that merge, the shorter list has exactly the first. It keeps your order and your
+  spelling, apart from spaces around an address. `--skip-collected` also leaves out those that merge with
+  a past address.
+- Every other address has one entry in `removed`. Its `duplicate_of` merges with it, and is on the shorter
+  list or in the history, as `found_in` says.
+- With `--pairs-per-exception`, `soft` is true exactly when the two differ in more than their fragments
+  and the parameters that have firm rules.
 - Without `--ignore-fragments`, addresses merge exactly when they're on the same site and are written the
   same, apart from parameters for which that site has a rule. On an exception, that has to be a firm rule.
   On a site with no rules, only identical addresses merge.
-- With it, they may also differ in their fragments, and in nothing else. All such addresses merge, except
-  on a page with a conflict, as described above. No fragment gets an address past an exception, and the
-  option never merges two observed addresses with different fingerprints.
+- `--ignore-fragments` lets their fragments differ too, and nothing else. All such addresses merge, except
+  on [a page with a conflict](#fragments). The option never merges two past addresses with different
+  fingerprints, and soft rules stay off an exception whatever fragment is added to it.
 - `--pairs-per-exception` leaves the firm rules as they are, and only shortens the list: two addresses
   that merge without it also merge with it. That holds with `--ignore-fragments` too.
-- No path, query or fragment changes an address's site, and two parameters have one name only if their
-  names decode to the same bytes.
+- No path, query or fragment changes an address's site. Two parameters count as one only if their names
+  are the same once their escapes are decoded.
 - The printed list reads back as the same addresses. Pruning that with the same rules and options
   prints the same bytes.
-- A run that succeeds prints that list once, for the files and the options given, after it has made the
-  report from the same rules and removals and saved to the `--report` file.
+- A run that succeeds uses the files and the options that you gave. It makes the report from the same
+  rules and removals as the list, saves to the `--report` file, and then prints the list once.
 
-The proofs start from the text of the list's file and the rows read from the history's. They end at the
-printed list, and at the rules and removals that the report is made from. They don't say that Python
-accepts an address.
+The proofs don't cover reading the history's CSV, which addresses are refused, whether the search finds
+any rules, or what the saved report says. Those are [only tested](#whats-only-tested).
 
 ## What's checked on every run
 A failed check would be a bug, and stops the run before anything is written. It's proved that nothing
