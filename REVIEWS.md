@@ -63,3 +63,85 @@ Every address is on `https://a.example`.
 8. **Is a missed group acceptable?** Tags `u` and `m` always change together, on three documents, and are
    safe together. They get no firm rule if a better supported, unsafe group of `id` and `k` is on the site,
    and two different documents differ in `id`, `u` and `m`. Their duplicates stay.
+
+## 2027-01-07, at 6af7624
+Two more bugs, both with no options: one loses documents, and one is slowness. I found no panic. The code
+hasn't changed since the review above, so its bug and its questions are still open.
+
+### What I tried
+- 1,500 simulated sites whose true documents are known, in 410,000 rows, with sessions, campaign tags,
+  `fbclid`, paging, error pages and corrected articles. None lost a document by default or with
+  `--pairs-per-exception 5`. Four did with both numbers at 1. Shuffled and repeated rows, pruning twice
+  and leaving out other sites changed nothing.
+- Parameters that compete, where one has its pairs only on top of another rule or in a group.
+- Times for histories of other shapes: feeds, 60,000 sites, 300 facets and sessions with no name.
+- A list of 600 MB, an address with 300,000 parameters, and a list that arrives 70 s late on a pipe.
+- Interrupting, killing and suspending a run, two runs with one report, and a report cut short by a limit
+  on file size. The report was always the old one or the whole new one.
+- Starting it through a link, with no environment, with closed streams, and beside a stray `re.py`.
+- Quoted headers after a byte-order mark, ETags as fingerprints, joined histories and swapped inputs.
+
+### Bug 1: a parameter with 3 pairs beats one with 100, and articles are lost
+Here `id` picks the article, but gave three error pages. The session `s` changes along with a tag `u`,
+which the site is also seen to ignore by itself:
+
+    python3 - > tmp/history.csv <<'END'
+    print("address,fingerprint")
+    for v in 1, 2:
+        for n in range(3): print(f"https://a.example/tag{n}?u={v},tag{n}")
+        for n in range(3): print(f"https://a.example/gone{n}?id={v},error{n}")
+        for n in range(100): print(f"https://a.example/p{n}?s={v}&u={v},doc{n}")
+    for n in range(100): print(f"https://a.example/read?id={n}&s={n},article{n}")
+    END
+    printf 'https://a.example/read?id=%s\n' 500 501 502 > tmp/list.txt
+    tmp/main tmp/history.csv tmp/list.txt --report tmp/report.json
+
+**All three addresses should stay.** `s` and `id` are each safe to ignore but not both, and then "the one
+with more pairs wins", say README.md and NOTES.md. The site ignores `u`, so by README.md's definition `s`
+has 100 supporting pairs, against 3 for `id`. The program itself reports those 100 if the `/gone` rows are
+left out. It also lets `s` win, and keeps all three, if `&u={v}` is taken off the `/p` rows.
+
+**It printed only `id=500`,** and exited with 0. It adopted `id` and `u`, and rejected `s` for a conflict,
+with no count of its pairs. With `--pairs-per-exception 5` the same two go, marked `soft: false`.
+
+README.md does say that each parameter is tried alone first, where `s` has no pairs. But only for soft
+rules does NOTES.md say that an earlier round beats more pairs. If the owner wants that for firm rules too,
+it's the two pages that are wrong.
+
+### Bug 2: firm rules take minutes on a feed that's fetched with a bare timestamp
+A crawler fetches a feed's four newest articles hourly for a year, and two are new each time. The site also
+has 100,000 older pages with no query. No page ever changes:
+
+    python3 - > tmp/history.csv <<'END'
+    print("address,fingerprint")
+    for n in range(8760):
+        for a in range(2 * n, 2 * n + 4): print(f"https://a.example/a{a}?{1700000000 + 3600 * n},doc{a}")
+    for p in range(100000): print(f"https://a.example/old{p},old{p}")
+    END
+    tmp/main tmp/history.csv example/list.txt --report tmp/report.json
+
+**It should take seconds.** It has 135,040 rows and no address with more than one parameter, and README.md
+gives 40 to 55 seconds for a million. It takes under 2 s with `--min-pairs 2`, or if the tag is written
+`?t=1700003600`. Unlike the bug in the review above, it needs no soft rules and no conflict.
+
+**It took 186 s,** in silence, and adopted no rule. Without the older pages it took 56 s, against 2.9 s for
+2,000 visits and 0.8 s for 1,000. A feed of the three newest, with one new each time, is about as slow. One
+that gained a random number of articles at each of 4,000 visits was fast.
+
+### For the owner to decide
+These go on from the list above. README.md or NOTES.md allows each, I saw each happen, and all of them lose
+documents. Every address is on `https://a.example`.
+
+9. **Should an exception also cover its address with something added?** The history has 1,000 different
+   articles at `/read?id=N`, and five other paths that are each the same under two `id`s. The articles
+   count as one exception, so with `--pairs-per-exception 5`, `id` is soft. `/read?id=1` and `/read?id=2`
+   both stay. But the second goes if both end in `#top`, `&ref=x` or just `&`, or spell the host `A.example`.
+10. **Should a group with more pairs beat a single parameter?** In bug 1's history without the `/tag` rows,
+    `s` and `u` only ever change together, on 100 documents. `id` still wins with 3, and two of the three
+    articles go. Nothing in the report shows the group's 100 pairs.
+11. **Should the same values, repeated or in another order, be a supporting pair?** Three pages that are the
+    same under `?id=7` and `?id=7&id=7` make a firm rule for `id`, which removes `/read?id=2` for
+    `/read?id=1`. So do `?tag=a&tag=b` and `?tag=b&tag=a` for `tag`. No pair showed another value to be safe.
+12. **Should a line of the list be refused if it has a space inside?** Two addresses on one line are read as
+    one. Where `s` is ignored, `/x?s=2 https://a.example/z` is removed for `/x?s=1 https://a.example/y`, and
+    `/z` is gone.
