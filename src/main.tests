@@ -173,6 +173,36 @@ fn two_visits(pages: [Text], name: Str) -> List<Text> {
   pages.flat_map(page => ["{page}?{name}=1,{page}", "{page}?{name}=2,{page}"])
 }
 
+fn numbered(path: Str, count: Size) -> List<Text> { List.filled_by(count, n => "{path}{n}") }
+
+// `id` and `session` can't both be ignored. `id` has its pairs from error pages, and `session` has
+// its own only on top of the tag `u`.
+fn rivals(errors: Size, session: Str, documents: Size) -> List<Text> {
+  two_visits(numbered("tag", 3), "u")
+    + two_visits(numbered("gone", errors), "id")
+    + numbered("p", documents)
+      .flat_map(page => ["{page}?{session}=1&u=1,{page}", "{page}?{session}=2&u=2,{page}"])
+    + List.filled_by(documents, n => "read?id={n}&{session}={n},article{n}")
+}
+
+test "pairs on top of another rule count against a rival, so no article is lost" with scenarios {
+  list: List<Text> = [
+    "read?id=500", "read?id=501", "read?id=502", "read?id=501&s=9", "new?s=1", "new?s=2&u=2",
+  ]
+  with_tool(() => {
+    expect kept(rivals(3, "s", each(4, 100)), list)
+      == ["read?id=500", "read?id=501", "read?id=502", "new?s=1"]
+  })
+}
+
+test "the first by name wins a tie, though its pairs are on top of another rule" with scenarios {
+  list: List<Text> = ["new?id=1", "new?id=2", "new?id=2&auth=7"]
+  with_tool(() => {
+    expect kept(rivals(3, "auth", 3), list) == ["new?id=1", "new?id=2"]
+    expect kept(rivals(4, "auth", 3), list) == ["new?id=1", "new?id=2&auth=7"]
+  })
+}
+
 const sessions = two_visits(["tea", "jam", "rye"], "sid")
 const changed_news: List<Text> = ["news?sid=1,monday", "news?sid=2,tuesday"]
 const figs: List<Text> = ["figs?sid=8", "figs?sid=9"]
