@@ -1,3 +1,5 @@
+import random
+import ./model { Required }
 import ./samples { history_of }
 
 // Returns the verdicts on the parameters of http://a. Each row is what follows "http://a/".
@@ -127,4 +129,48 @@ test "a group of any size is found" {
   size = each(3, 40)
   rows = List.filled_by(2, visit => "?{List.filled_by(size, n => "tag{n}={visit}").join("&")},f")
   expect verdicts(rows).count("ignored on 1") == size
+}
+
+// A site on which some parameters are rivals, two by two. Each document was seen under two
+// addresses that differ in the parameters that it lists.
+data Rivalries { documents: List<List<Text>>, rivals: List<(Text, Text)> }
+
+fn Rivalries.new(seed: u64) -> Rivalries {
+  var rng = random.new(seed), names: List<Text> = ["a", "b", "c", "d", "e"]
+  rng.shuffle(edit names)
+  Rivalries {
+    documents: List.filled_by(rng.between(8, 24), _ => rng.sample(names, rng.between(1, 2))),
+    rivals: List.filled_by(rng.between(1, 2), n => (names[2 * n], names[2 * n + 1])),
+  }
+}
+
+fn Rivalries.rows(self) -> List<Text> {
+  var rows = List<Text>()
+  for value in [1, 2] {
+    for n, names in @documents {
+      rows.push("http://a/{n}?{names.map(name => "{name}={value}").join("&")},document {n}")
+    }
+
+    for (one, other) in @rivals { rows.push("http://a/?{one}={value}&{other}={value},{value}") }
+  }
+
+  rows
+}
+
+fn Rivalries.pairs(self, name: Str, ignored: [Text]) -> Int {
+  @documents.count(names => names.has(name) and names.all(each => ignored.has(each)))
+}
+
+test "no rule keeps out a rival that beats it on top of the site's other rules" (
+  seed: u64,
+  required: Required,
+) {
+  site = Rivalries(seed)
+  ignored = learn(history_of(site.rows()), required).rules.by_site.get("http://a") else return
+  for (winner, loser) in site.rivals + site.rivals.map(((one, other)) => (other, one)) {
+    instead = ignored.keys().filter(name => name != winner) + [loser]
+    if ignored.has(winner) and instead.all(name => site.pairs(name, instead) >= required) {
+      expect (-site.pairs(winner, ignored.keys()), winner) < (-site.pairs(loser, instead), loser)
+    }
+  }
 }
