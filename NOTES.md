@@ -33,8 +33,10 @@
   the same way, and any of a document's pairs may stand for it.
 - No address counts twice for a rule.
 - An error page is a document like any other, both in pairs and in conflicts.
-- Where two parameters are each safe to ignore but not both, the one with more pairs wins, and then the
-  first by name.
+- Where either of two parameters could have a firm rule but not both, their pairs are compared on top of
+  the site's other firm rules. The one with more wins, and then the first by name. Rules that had their
+  pairs only on top of the loser go with it. If that would turn the comparison round again, the choice
+  that gives the site more rules wins.
 - On a site with conflicts, a group may be missed. Its duplicates then stay on the list.
 - A document that the history already has stays on the list, unless `--skip-collected` is passed.
   Its `duplicate_of` is then the history's first row that merges with it. So the rows' order can change
@@ -59,9 +61,9 @@
   case-sensitive, and the report shows them percent-encoded. An empty piece, as in `?a&&b`, is named "",
   and so is one like `=1`.
 - Two spellings of one value, such as `a+b` and `a%20b`, or `x` and `x=`, aren't a supporting pair.
-- A firm rule's count of pairs is the one on which it was adopted. A rejection's is what the parameter
-  would have on top of the site's firm rules, so a group that failed shows as parameters with too few
-  pairs. A soft rule's counts are those under the final rules.
+- A firm rule's count of pairs is the one on which it was adopted, so it may have beaten a rival with more
+  than that. A rejection's is what the parameter would have on top of the site's firm rules, so a group
+  that failed shows as parameters with too few pairs. A soft rule's counts are those under the final rules.
 - A parameter with a soft rule leaves `rejected`. The other entries there, and `rules`, are the same with
   and without `--pairs-per-exception`.
 - An exception counts once against each soft rule whose parameter's values, or presence, differ among its

@@ -55,8 +55,9 @@ lack pairs. The rules are only as good as the history, so `rules` and `removed` 
 - Error pages aren't recognized, and each counts as a document. A site with as many different error
   pages as the required pairs can still mislead: if each came under several article numbers, `id` looks
   ignored.
-- Where two parameters are each safe to ignore but not both, the one with more pairs wins, and then the
-  first by name. That choice is a guess, and a wrong one loses documents.
+- Where either of two parameters could have a firm rule but not both, their pairs are compared on top of
+  the site's other firm rules. More pairs wins, and then the first by name. Where a group or more than two
+  compete, the choice is a guess. A wrong winner loses documents.
 
 ## Soft rules
 Front pages change, articles get corrected and fetches fail. With `--pairs-per-exception N`, the firm

@@ -1,4 +1,6 @@
 // Searches each site's history for the parameters that it ignores.
+part rivals
+
 import ./address { Observation }
 import ./evidence { holders_by_name, supported_together }
 import ./merging { Merging }
@@ -23,6 +25,7 @@ type Search {
   holders: Map<Text, List<Size>>,
   merging: Merging,
   verdicts: Map<Text, Verdict>,
+  held_back: Set<Text> = Set(),  // those that can't be adopted yet
 }
 
 pub fn learn(take history: List<Observation>, required: RequiredPairs) -> Findings {
@@ -56,17 +59,44 @@ fn sort_key(seen: Observation) -> (Str, Str, Str) {
   (seen.address.parts.site, seen.address.text, seen.fingerprint)
 }
 
+// Searches again whenever a rival takes over a rule, since other rules may come or go with it.
 fn search_site(
   history: [Observation],
   members: [Size],
   required: RequiredPairs,
 ) -> Map<Text, Verdict> {
+  var search = Search.new(history, members, required)
+  search.adopt_all()
+  var favored: List<Set<Text>> = [search.merging.ignored], outcomes = List<Map<Text, Verdict>>()
+  loop {
+    outcomes.push(search.verdicts)
+    winners = search.winners()
+
+    // Mostly it's the last outcome that comes up again. If a winner costs the site other rules, the
+    // comparisons may go round in a circle, and then the most rules win.
+    if favored.find(winners) is some(start) {
+      return outcomes[start..].max_by(verdicts => verdicts.count((_, each) => each is :adopted(_)))
+        else panic("each search has an outcome")
+    }
+
+    search = Search.new(history, members, required)
+    search.held_back = Set.of(search.holders.keys()).difference(winners)
+    search.adopt_all()
+    search.held_back.clear()
+    search.adopt_all()
+    favored.push(winners)
+  }
+}
+
+fn Search.new(history: [Observation], members: [Size], required: RequiredPairs) -> Search {
   holders = holders_by_name(history, members)
   verdicts = Map.of(holders.keys().sorted(), name => (name, Verdict.rejected(:too_few_pairs(0))))
   merging = Merging.new(history, members)
-  var search = Search { history, members, required, holders, merging, verdicts }
-  while search.adopt_singly() or search.adopt_together() {}
-  search.verdicts
+  Search { history, members, required, holders, merging, verdicts }
+}
+
+fn Search.adopt_all(edit self) {
+  while @adopt_singly() or @adopt_together() {}
 }
 
 fn Search.open_names(self) -> List<Text> {
@@ -84,7 +114,7 @@ fn Search.adopt_singly(edit self) -> Bool {
   for name in @open_names() {
     match @merging.trial(name, @holders[name]) {
       :conflict(pair) => @verdicts[name] = :rejected(:conflict(pair))
-      :safe(pairs) if pairs.size < @required =>
+      :safe(pairs) if pairs.size < @required or @held_back.has(name) =>
         @verdicts[name] = :rejected(:too_few_pairs(pairs.size))
       :safe(pairs) => supported.push((name, pairs))
     }
@@ -108,7 +138,8 @@ fn Search.adopt_singly(edit self) -> Bool {
 // this tries all the open ones at once, and narrows them down until the rest are both supported and
 // safe. Returns whether it adopted any.
 fn Search.adopt_together(edit self) -> Bool {
-  var names = @open_names().filter(name => @holders[name].size >= @required)
+  var names =
+    @open_names().filter(name => @holders[name].size >= @required and not @held_back.has(name))
   while not names.is_empty() {
     supported = supported_together(@history, @members, @merging.ignored, names, @required)
 

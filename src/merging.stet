@@ -8,15 +8,19 @@ import ./rules { Pair }
 pub type Merging {
   history: [Observation],
   pub readonly ignored: Set<Text>,
-  groups: Map<Identity, List<Size>>,
+  groups: Map<Identity, Set<Size>>,
 }
 
 pub type Trial = conflict(Pair) | safe(List<Pair>)
 
 // No two of `members` may have both the same address and the same fingerprint.
 pub fn Merging.new(history: [Observation], members: [Size]) -> Merging {
-  groups = members.group_by(at => history[at].address.identity(_ => false))
-  Merging { history, ignored: Set(), groups }
+  var merging = Merging { history, ignored: Set(), groups: Map() }
+  for at in members {
+    merging.groups.get_or_insert(merging.identity(at), Set()).add(at)
+  }
+
+  merging
 }
 
 // Says what would come of ignoring this parameter too. `holders` are the members that have it.
@@ -38,10 +42,21 @@ pub fn Merging.ignore(edit self, name: Str, holders: [Size]) -> Pair? {
     if find_conflict(@history, @with_residents(identity, arrivals)) is some(pair) { return pair }
   }
 
-  // The groups that they leave can stay, since no identity has this parameter from now on.
-  for identity, arrivals in moved { @groups.get_or_insert(identity, []).extend(arrivals) }
+  for at in holders { @groups.swap_remove(@identity(at)) }
+  for identity, arrivals in moved { @groups.get_or_insert(identity, Set()).extend(arrivals) }
   @ignored.add(name)
   none
+}
+
+// Stops ignoring this parameter, which can't make a conflict.
+pub fn Merging.heed(edit self, name: Str, holders: [Size]) {
+  for at in holders { @groups[@identity(at)].swap_remove(at) }
+  @ignored.swap_remove(name)
+  for at in holders { @groups.get_or_insert(@identity(at), Set()).add(at) }
+}
+
+fn Merging.identity(self, at: Size) -> Identity {
+  @history[at].address.identity(name => @ignored.has(name))
 }
 
 fn Merging.regroup(self, name: Str, holders: [Size]) -> Map<Identity, List<Size>> {
@@ -52,7 +67,9 @@ fn Merging.regroup(self, name: Str, holders: [Size]) -> Map<Identity, List<Size>
 // since that group has no conflict, any two of it show all that an arrival could conflict with.
 fn Merging.with_residents(self, identity: Identity, arrivals: [Size]) -> List<Size> {
   var members = List<Size>()
-  if @groups.get(identity) is some(residents) { members.extend(residents.first_items(2)) }
+  if @groups.get(identity) is some(residents) {
+    for n in 0..min(residents.size, 2) { members.push(residents.key_at(n)) }
+  }
 
   members.extend(arrivals)
   members
