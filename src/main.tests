@@ -418,6 +418,65 @@ test "where fragments gave different documents, only the same one was collected"
   })
 }
 
+// The same as `expect_pruned`, but the rows and the list leave out https://a.example/.
+fn expect_pruned_on_site(rows: [Text], list: [(Text, Bool)], options: Str) {
+  expect kept(rows, list.map(((tail, _)) => tail), options)
+    == list.filter(((_, stays)) => stays).map(((tail, _)) => tail)
+}
+
+test "each route is a page of its own, with a query that the history never saw" with scenarios {
+  rows = two_visits(numbered("s", 3), "s") + ["#!/article/1,article1", "#!/article/2,article2"]
+  list: List<(Text, Bool)> = [
+    ("?lang=en#!/article/1", true),
+    ("?lang=en#!/article/2", true),
+    ("?lang=en&s=4#!/article/2", false),
+    ("?lang=en#top", true),
+    ("?lang=en", false),
+    ("#top", true),
+    ("#comments", false),
+  ]
+  with_tool(() => expect_pruned_on_site(rows, list, "--ignore-fragments"))
+}
+
+test "a route begins with #/ or #!, is taken whole, and needs no history" with scenarios {
+  routes: List<Text> = ["app#/tea", "app#/jam", "app#/jam#top", "app#/", "app#!"]
+  with_tool(() => {
+    expect kept([], routes + ["app#tea/jam", "app#%2Fjam", "app", "app##/"], "--ignore-fragments")
+      == routes + ["app#tea/jam"]
+  })
+}
+
+test "a soft rule merges addresses on one route, and never across two" with scenarios {
+  rows = List.filled_by(5, n => n).flat_map(n => ["app?s={n}a#/d{n},d{n}", "app?s={n}b#/d{n},d{n}"])
+    + ["app?s=x#/home,monday", "app?s=y#/home,tuesday"]
+  list: List<(Text, Bool)> = [
+    ("app?s=z#/d1", true),
+    ("app?s=z#/d2", true),
+    ("app?s=z#/d3", true),
+    ("app?s=w#/d2", false),
+    ("app?s=1#/new", true),
+    ("app?s=2#/new", false),
+    ("app?s=1#/home", true),
+    ("app?s=2#/home", true),
+  ]
+  with_tool(() => expect_pruned_on_site(rows, list, "--pairs-per-exception 5 --ignore-fragments"))
+}
+
+test "a route counts as collected only if that very route was" with scenarios {
+  rows: List<Text> = ["app#/tea,tea", "a,draft", "a#top,corrected", "b#top,b"]
+  list: List<(Text, Bool)> = [
+    ("app#/tea", false),
+    ("app#/jam", true),
+    ("app", true),
+    ("a", false),
+    ("a#comments", true),
+    ("a#xtor=1", true),
+    ("b#comments", false),
+    ("b#!print", true),
+  ]
+  with_tool(() => expect_pruned_on_site(rows, list, "--ignore-fragments --skip-collected"))
+}
+
 test "--ignore-fragments takes no value" with scenarios {
   with_tool(() => {
     expect run_command("{usual} --ignore-fragments=yes").exit_code == 2
