@@ -74,6 +74,11 @@ pub proof fn observed_documents_stay_apart(rules: Rules, a: Observation, b: Obse
   }
 }
 
+// Whatever the options and the history, an address with a route merges only with that same route.
+pub proof fn routes_stay_apart(rules: Rules, a: Address, b: Address) {
+  claim if rules.identity(a) == rules.identity(b) { route_in(a.text) == route_in(b.text) }
+}
+
 // Nothing but the fragment is set aside, and on a page with no conflict it always is.
 pub proof fn fragments_count_only_in_conflicts(rules: Rules, a: Address, b: Address) {
   require rules.ignores_fragments()

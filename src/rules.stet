@@ -3,7 +3,9 @@
 part soft_rules, fragments
 
 import ./address { Address, Identity, Observation }
-import ./syntax { base_in, name_in, parts_settle_the_address, pieces_in, site_in, values_in }
+import ./syntax {
+  base_in, name_in, parts_settle_the_address, pieces_in, route_in, site_in, values_in,
+}
 import ./url_parser { Parameter }
 
 pub type RequiredPairs = Int where it >= 1

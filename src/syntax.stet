@@ -11,6 +11,12 @@ pub spec fn fragment_in(address: [u8]) -> [u8] { address[address.find_or_end('#'
 
 pub spec fn base_in(address: [u8]) -> [u8] { address.cut('#').0.cut('?').0 }
 
+// A fragment that begins "#/" or "#!" is a route. This is empty if the address has none.
+pub spec fn route_in(address: [u8]) -> [u8] {
+  fragment = fragment_in(address)
+  if fragment.size >= 2 and fragment[0] == '#' and fragment[1] is '/' | '!' { fragment } else { [] }
+}
+
 // What's between "://" and the path.
 pub spec fn authority_in(address: [u8]) -> [u8] {
   after_colon = base_in(address).cut(':').1 else return []
