@@ -1,11 +1,7 @@
 # Notes
 
 ## Open questions
-- `--ignore-fragments` clashes with rule 1 where the history has, say, `/app#/tea` and `/app#/jam` with
-  different fingerprints. Rule 1 wins, so that page keeps its fragments apart. As on an exception, that
-  goes for ones that the history never saw too, since `/app#/rye` is likely another document. The price is
-  that a front page which changed between visits to `/` and `/#top` also keeps `/#comments`. Should only
-  the observed fragments stay apart?
+None.
 
 ## Rules that must always hold
 1. The adopted rules, taken together, never merge two observed addresses with different fingerprints.
@@ -15,7 +11,7 @@
 3. A rule applies only to its own site.
 4. Applying the rules twice gives exactly the same list as applying them once.
 5. No document drops off my list: an address goes only if another stands for it, and the two differ
-   in nothing but parameters that their site ignores and, with `--ignore-fragments`, their fragments.
+   in nothing but parameters that their site ignores and, with `--ignore-fragments`, their anchors.
 6. The shorter list holds only addresses that I wrote, as I wrote them, with their blank and repeated
    parameters and their fragments. It has the first address of each document, in my order.
 7. What the report shows me, with every count and every pair, is true of my history and my list.
@@ -23,8 +19,11 @@
    it.
 9. Every soft rule has both the required pairs and N pairs for each exception against it, with all of its
    site's final rules in force. None of those pairs comes from an exception.
-10. `--ignore-fragments` sets aside the fragment and nothing else. Addresses that differ in their site,
+10. `--ignore-fragments` sets aside an anchor and nothing else. Addresses that differ in their site,
     their path or a parameter that isn't ignored stay apart.
+11. An address with a route merges only with addresses that have the same route.
+
+A *route* is a fragment that begins `#/` or `#!`, taken whole. Any other fragment is an *anchor*.
 
 ## Other rules that a user would notice
 - The order of the history's rows, and repeated rows, make no difference to the rules or their evidence.
@@ -49,13 +48,14 @@
   other.
 - Only whole query parameters, between `&`s, are ever ignored. Addresses stay apart if they differ in
   their path (even by a `;jsessionid=`), letter case, escapes or the order of their other parameters.
-  So do those that differ in their fragment, unless `--ignore-fragments` is passed.
+  So do those that differ in their anchor, unless `--ignore-fragments` is passed.
 - The fragment is everything from the first `#`, even if that's all there is. `%23` doesn't start one.
 - `--ignore-fragments` needs no supporting pairs, and plays no part in learning. So two past addresses
   with different fragments are never a pair, and never reject a rule or make a reported exception.
-- With `--ignore-fragments`, a page includes all of its fragments. If it then has a conflict, soft rules
-  don't apply there, so a few addresses may stay that would go without the option. Fragments are still
-  set aside there, as rule 8 needs, except among addresses that have a conflict under firm rules alone.
+- With `--ignore-fragments`, a page includes all of its anchors, and none of its routes. If it then has a
+  conflict, soft rules don't apply there, so addresses may stay that would go without the option. Anchors
+  are still set aside there, as rule 8 needs, except among addresses that have a conflict under firm rules
+  alone. Those keep all their anchors apart, even ones that the history never saw.
 - A different fragment never makes a removal `soft`.
 - A rule covers every use of its parameter, blank or repeated, however its name is escaped. Names are
   case-sensitive, and the report shows them percent-encoded. An empty piece, as in `?a&&b`, is named "",

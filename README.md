@@ -83,21 +83,25 @@ Links from feeds and browsers often end in `#comments`, `#top` or `#xtor=RSS-1`.
 
     tmp/query-params history.csv list.txt --report tmp/report.json --ignore-fragments
 
-This sets aside everything from the first `#`, on every site, with no need for supporting pairs. It works
-together with both kinds of rule and with `--skip-collected`, and the rules are learned as usual. The
-address that stays is printed with its fragment. The report gains `ignore_fragments`, and a different
-fragment doesn't make a removal `soft`.
+The fragment is everything from the first `#`. One that begins `#/` or `#!` is a *route*, and is never set
+aside: each route, taken whole, is a page of its own, on which the rules apply as usual. Any other fragment
+is an *anchor*.
+
+The option sets anchors aside on every site, with no need for supporting pairs. It works together with both
+kinds of rule and with `--skip-collected`, and the rules are learned as usual. The address that stays is
+printed with its anchor. The report gains `ignore_fragments`, and a different anchor doesn't make a removal
+`soft`.
 
 Two past addresses with different fingerprints are still never merged. If the history has such a conflict
-on a page, taken with all of its fragments, that page is pruned with more care, even for addresses that
-the history never saw:
+on a page, taken with all of its anchors, that page is pruned with more care, even for addresses that the
+history never saw:
 - Soft rules don't apply there. So addresses may stay that would go without the option.
-- Where the conflict remains under firm rules alone, as with `/app#/tea` and `/app#/jam`, different
-  fragments stay apart. The report doesn't list those pages.
+- Where the conflict remains under firm rules alone, as with `/app#tea` and `/app#jam`, all anchors stay
+  apart. The report doesn't list those pages.
 
-**The option can lose documents,** where the fragment picks the document and the history shows no conflict
-under firm rules alone. A conflict between `/app?s=1#/tea` and `/app?s=2#/jam` isn't enough, unless `s` has
-a firm rule: `/app?s=3#/tea` and `/app?s=3#/jam` are still taken for duplicates.
+**The option can lose documents,** where an anchor picks the document and the history shows no conflict
+under firm rules alone. A conflict between `/app?s=1#tea` and `/app?s=2#jam` isn't enough, unless `s` has
+a firm rule: `/app?s=3#tea` and `/app?s=3#jam` are still taken for duplicates.
 
 ## What's proved
 Two addresses *merge* when the rules and your options make them duplicates. That doesn't prove that they
@@ -113,9 +117,10 @@ give the same document. Only the exact addresses in the history are safe from a 
 - Without `--ignore-fragments`, addresses merge exactly when they're on the same site and are written the
   same, apart from parameters for which that site has a rule. On an exception, that has to be a firm rule.
   On a site with no rules, only identical addresses merge.
-- `--ignore-fragments` lets their fragments differ too, and nothing else. All such addresses merge, except
+- `--ignore-fragments` lets their anchors differ too, and nothing else. All such addresses merge, except
   on [a page with a conflict](#fragments). The option never merges two past addresses with different
-  fingerprints, and soft rules stay off an exception whatever fragment is added to it.
+  fingerprints, and soft rules stay off an exception whatever anchor is added to it.
+- An address with a route merges only with addresses that have the same route.
 - `--pairs-per-exception` leaves the firm rules as they are, and only shortens the list: two addresses
   that merge without it also merge with it. That holds with `--ignore-fragments` too.
 - No path, query or fragment changes an address's site. Two parameters count as one only if their names

@@ -1,6 +1,6 @@
 // An address in its parts. Nothing can be proved about the Python that splits it, so the parts are
 // checked against the text before anything uses them.
-import ./syntax { are_parts_of, check_parts, checked_values_match, pieces_in, values_in }
+import ./syntax { are_parts_of, check_parts, checked_values_match, pieces_in, route_of, values_in }
 import ./url_parser { Parameter, Parts, UrlParser }
 
 // Python holds a whole batch at once, in far more memory than it takes here.
@@ -27,6 +27,20 @@ pub fn Identity.without_fragment(take self) -> Identity {
   claim result.parameters == whole.parameters and result.fragment == ""
 
   Identity { ..self, fragment: "" }
+}
+
+// A fragment that begins "#/" or "#!" is a *route*, which picks a page of an app. Any other is an
+// *anchor*.
+pub fn Identity.without_anchor(take self) -> Identity {
+  spec whole = old self
+  claim result.site == whole.site and result.base == whole.base
+  claim result.parameters == whole.parameters and result.fragment == route_of(whole.fragment)
+
+  if @fragment.starts_with("#/") or @fragment.starts_with("#!") {
+    self
+  } else {
+    @without_fragment()
+  }
 }
 
 // `index` is the address's position in the list that was given.

@@ -24,10 +24,13 @@ pub table Value | usual: Str   | other: Str {
   other_byte    | "=%FF%"      | "=%ff%25"
 }
 
-pub table Fragment | text: Str {
-  absent           | ""
-  empty            | "#"
-  like_query       | "#?x=1&x"
+pub table Fragment | text: Str | is_route: Bool {
+  absent           | ""        | false
+  empty            | "#"       | false
+  like_query       | "#?x=1&x" | false
+  like_route       | "##/"     | false
+  slash            | "#/"      | true
+  bang             | "#!?x=1#" | true
 }
 
 pub data Piece { name: Name, value: Value, is_respelled: Bool = false }
@@ -57,7 +60,9 @@ pub fn Link.without(self, names: [Name]) -> Link {
   Link { ..self, query: @query.filter(piece => not names.has(piece.name)) }
 }
 
-pub fn Link.without_fragment(self) -> Link { Link { ..self, fragment: :absent } }
+pub fn Link.without_anchor(self) -> Link {
+  Link { ..self, fragment: if @fragment.is_route { @fragment } else { :absent } }
+}
 
 pub fn Link.values(self, name: Name) -> List<Value> {
   @query.filter(piece => piece.name == name).map(piece => piece.value)
@@ -148,10 +153,11 @@ pub data Crawl { seed: u64, matters: Name?, companion: Name? }
 pub fn Crawl.visits(self) -> List<Visit> {
   var rng = random.new(@seed)
   others = Name.all.filter(name => @matters != name)
+  fragments = [Fragment.absent] + rng.sample(Fragment.all[1..], 2)
   density = 0.15 + rng.float() / 2.0
   List.filled_by(rng.between(10, 36), _ => {
     site = if rng.chance(0.9) { Site.one } else { Site.two }
-    var link = Link { site, page: rng.chance(0.5), query: [], fragment: Fragment.all[rng.below(3)] }
+    var link = Link { site, page: rng.chance(0.5), query: [], fragment: fragments[rng.below(3)] }
     for name in Name.all {
       if @companion == name or not rng.chance(density) { continue }
       piece = Piece { name, value: Value.all[rng.below(2)] }

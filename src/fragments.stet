@@ -1,12 +1,13 @@
-// Sets fragments aside, on request. The rules were learned with fragments in place, so that could
-// merge observed addresses with different fingerprints, such as /app#/tea and /app#/jam.
+// Sets anchors aside, on request, and never routes. The rules were learned with fragments in place,
+// so that could merge observed addresses with different fingerprints, such as /app#tea and
+// /app#jam.
 part of rules
 
-// The pages that have a conflict once fragments are set aside.
+// The pages that have a conflict once anchors are set aside.
 pub data FragmentConflicts { under_all_rules: Set<Identity>, under_firm_rules: Set<Identity> }
 
 // Two different observed addresses with different fingerprints are on this page, apart from their
-// fragments.
+// anchors.
 pub spec fn has_fragment_conflict(
   by_site: Proposal,
   soft: SoftRules,
@@ -17,8 +18,8 @@ pub spec fn has_fragment_conflict(
     any b in history {
       a.address.text != b.address.text
         and a.fingerprint != b.fingerprint
-        and page_of(by_site, soft, a.address).without_fragment() == page
-        and page_of(by_site, soft, b.address).without_fragment() == page
+        and page_of(by_site, soft, a.address).without_anchor() == page
+        and page_of(by_site, soft, b.address).without_anchor() == page
     }
   }
 }
@@ -56,15 +57,15 @@ pub proof fn observed_documents_stay_apart(rules: Rules, a: Observation, b: Obse
   claim rules.identity(a.address) != rules.identity(b.address)
 
   if rules.ignores_fragments() {
-    spec page = page_of(rules.by_site, rules.soft, a.address).without_fragment()
-    spec firm_page = firm_identity(rules.by_site, a.address).without_fragment()
-    prove if page == page_of(rules.by_site, rules.soft, b.address).without_fragment() {
+    spec page = page_of(rules.by_site, rules.soft, a.address).without_anchor()
+    spec firm_page = firm_identity(rules.by_site, a.address).without_anchor()
+    prove if page == page_of(rules.by_site, rules.soft, b.address).without_anchor() {
       has_fragment_conflict(rules.by_site, rules.soft, rules.history, page)
     }
 
     identity_stays_on_the_page(rules.by_site, no_soft_rules, a.address)
     identity_stays_on_the_page(rules.by_site, no_soft_rules, b.address)
-    prove if firm_page == firm_identity(rules.by_site, b.address).without_fragment() {
+    prove if firm_page == firm_identity(rules.by_site, b.address).without_anchor() {
       has_fragment_conflict(rules.by_site, no_soft_rules, rules.history, firm_page)
     }
 
@@ -79,19 +80,19 @@ pub proof fn routes_stay_apart(rules: Rules, a: Address, b: Address) {
   claim if rules.identity(a) == rules.identity(b) { route_in(a.text) == route_in(b.text) }
 }
 
-// Nothing but the fragment is set aside, and on a page with no conflict it always is.
+// Nothing but an anchor is set aside, and on a page with no conflict it always is.
 pub proof fn fragments_count_only_in_conflicts(rules: Rules, a: Address, b: Address) {
   require rules.ignores_fragments()
 
-  spec page = page_of(rules.by_site, rules.soft, a).without_fragment()
-  spec firm_page = firm_identity(rules.by_site, a).without_fragment()
-  spec other = page_of(rules.by_site, rules.soft, b).without_fragment()
+  spec page = page_of(rules.by_site, rules.soft, a).without_anchor()
+  spec firm_page = firm_identity(rules.by_site, a).without_anchor()
+  spec other = page_of(rules.by_site, rules.soft, b).without_anchor()
   claim if rules.identity(a) == rules.identity(b) { page == other }
   claim (rules.identity(a) == rules.identity(b))
     == if not has_fragment_conflict(rules.by_site, rules.soft, rules.history, page) {
       page == other
     } else if not has_fragment_conflict(rules.by_site, no_soft_rules, rules.history, firm_page) {
-      firm_page == firm_identity(rules.by_site, b).without_fragment()
+      firm_page == firm_identity(rules.by_site, b).without_anchor()
     } else {
       firm_identity(rules.by_site, a) == firm_identity(rules.by_site, b)
     }
@@ -102,7 +103,7 @@ pub proof fn fragments_count_only_in_conflicts(rules: Rules, a: Address, b: Addr
   firm_rules_stay_on_the_page(rules.by_site, rules.soft, a, b)
 }
 
-// No fragment gets an address past an exception.
+// No anchor gets an address past an exception.
 pub proof fn exceptions_cover_every_fragment(
   rules: Rules,
   exception: Identity,
@@ -111,10 +112,10 @@ pub proof fn exceptions_cover_every_fragment(
 ) {
   require rules.ignores_fragments()
   require is_exception(rules.by_site, rules.soft, rules.history, exception)
-  require page_of(rules.by_site, rules.soft, a).without_fragment() == exception.without_fragment()
+  require page_of(rules.by_site, rules.soft, a).without_anchor() == exception.without_anchor()
   claim if rules.identity(a) == rules.identity(b) {
-    firm_identity(rules.by_site, a).without_fragment()
-      == firm_identity(rules.by_site, b).without_fragment()
+    firm_identity(rules.by_site, a).without_anchor()
+      == firm_identity(rules.by_site, b).without_anchor()
   }
 
   fragments_count_only_in_conflicts(rules, a, b)
@@ -128,13 +129,13 @@ pub proof fn softening_parts_nothing(firm: Rules, softened: Rules, a: Address, b
   claim if firm.identity(a) == firm.identity(b) { softened.identity(a) == softened.identity(b) }
 
   if firm.ignores_fragments() {
-    spec firm_page = firm_identity(firm.by_site, a).without_fragment()
+    spec firm_page = firm_identity(firm.by_site, a).without_anchor()
     prove every seen in firm.history {
       page_of(firm.by_site, firm.soft, seen.address)
         == page_of(firm.by_site, no_soft_rules, seen.address)
     }
 
-    prove page_of(firm.by_site, firm.soft, a).without_fragment() == firm_page
+    prove page_of(firm.by_site, firm.soft, a).without_anchor() == firm_page
     prove page_of(firm.by_site, firm.soft, b) == firm_identity(firm.by_site, b)
     fragments_count_only_in_conflicts(firm, a, b)
     fragments_count_only_in_conflicts(softened, a, b)
@@ -145,9 +146,9 @@ pub proof fn softening_parts_nothing(firm: Rules, softened: Rules, a: Address, b
 }
 
 proof fn firm_rules_stay_on_the_page(by_site: Proposal, soft: SoftRules, a: Address, b: Address) {
-  claim if firm_identity(by_site, a).without_fragment()
-      == firm_identity(by_site, b).without_fragment() {
-    page_of(by_site, soft, a).without_fragment() == page_of(by_site, soft, b).without_fragment()
+  claim if firm_identity(by_site, a).without_anchor()
+      == firm_identity(by_site, b).without_anchor() {
+    page_of(by_site, soft, a).without_anchor() == page_of(by_site, soft, b).without_anchor()
   }
 
   identity_stays_on_the_page(by_site, soft, a)
@@ -155,18 +156,18 @@ proof fn firm_rules_stay_on_the_page(by_site: Proposal, soft: SoftRules, a: Addr
 }
 
 // A conflict stops the soft rules first, since they may not part what would merge without them. If
-// it's still there, the fragment counts too.
+// it's still there, the anchor counts too.
 fn identity_ignoring_fragment(
   by_site: Proposal,
   soft: SoftRules,
   conflicts: FragmentConflicts,
   address: Address,
 ) -> Identity {
-  page = page_of(by_site, soft, address).without_fragment()
+  page = page_of(by_site, soft, address).without_anchor()
   if not conflicts.under_all_rules.has(page) { return page }
 
   firm = firm_identity(by_site, address)
-  firm_page = firm.without_fragment()
+  firm_page = firm.without_anchor()
   if conflicts.under_firm_rules.has(firm_page) { firm } else { firm_page }
 }
 
@@ -180,7 +181,7 @@ fn find_fragment_conflicts(
   var by_page = Map<Identity, Merged>(), conflicts = Set<Identity>()
   for position, seen in history {
     invariant every earlier in history[..position] {
-      page = page_of(by_site, soft, earlier.address).without_fragment()
+      page = page_of(by_site, soft, earlier.address).without_anchor()
       by_page.get(page) is some(merged)
         and merged.first < history.size
         and (merged.has_other_address or history[merged.first].address.text == earlier.address.text)
@@ -190,14 +191,14 @@ fn find_fragment_conflicts(
 
     invariant every page, merged in by_page {
       merged.first < history.size
-        and page_of(by_site, soft, history[merged.first].address).without_fragment() == page
+        and page_of(by_site, soft, history[merged.first].address).without_anchor() == page
         and (not merged.has_conflict() or conflicts.has(page))
     }
 
     invariant every page, merged in by_page {
       if merged.has_other_address {
         any other in history {
-          page_of(by_site, soft, other.address).without_fragment() == page
+          page_of(by_site, soft, other.address).without_anchor() == page
             and other.address.text != history[merged.first].address.text
         }
       }
@@ -206,7 +207,7 @@ fn find_fragment_conflicts(
     invariant every page, merged in by_page {
       if merged.has_other_fingerprint {
         any other in history {
-          page_of(by_site, soft, other.address).without_fragment() == page
+          page_of(by_site, soft, other.address).without_anchor() == page
             and other.fingerprint != history[merged.first].fingerprint
         }
       }
@@ -214,7 +215,7 @@ fn find_fragment_conflicts(
 
     invariant every page in conflicts { has_fragment_conflict(by_site, soft, history, page) }
 
-    page = page_of(by_site, soft, seen.address).without_fragment()
+    page = page_of(by_site, soft, seen.address).without_anchor()
     edit merged = by_page.get_or_insert(page, Merged { first: position })
     merged.add(history, seen)
     if merged.has_conflict() { conflicts.add(page) }

@@ -22,7 +22,7 @@ data Options {
   min_pairs: RequiredPairs = 3,         // the supporting pairs that a rule needs
   pairs_per_exception: RequiredPairs?,  // allow soft rules, with N pairs for each exception
   skip_collected: Bool,                 // also leave out the documents that HISTORY already has
-  ignore_fragments: Bool,               // don't keep addresses apart just for their #fragments
+  ignore_fragments: Bool,               // set #fragments aside, unless they begin #/ or #!
 }
 
 Options is cli.Cli {

@@ -77,16 +77,16 @@ pub fn Model.document(self, link: Link) -> (Link, Link?) {
 
 // The same with --ignore-fragments. It sets aside as much as it can without a conflict.
 pub fn Model.document_ignoring_fragment(self, link: Link) -> (Link, Link?) {
-  page = @page(link).without_fragment()
+  page = @page(link).without_anchor()
   if not @conflicts_around(link, @firm + @soft) { return (page, none) }
 
   firm = link.without(@firm)
-  (page, if @conflicts_around(link, @firm) { firm } else { firm.without_fragment() })
+  (page, if @conflicts_around(link, @firm) { firm } else { firm.without_anchor() })
 }
 
 fn Model.conflicts_around(self, link: Link, ignored: [Name]) -> Bool {
-  rest = link.without(ignored).without_fragment()
-  seen = @visits.filter(visit => visit.link.without(ignored).without_fragment() == rest)
+  rest = link.without(ignored).without_anchor()
+  seen = @visits.filter(visit => visit.link.without(ignored).without_anchor() == rest)
   seen.any(a => seen.any(b => a.link != b.link and a.fingerprint != b.fingerprint))
 }
 

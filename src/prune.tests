@@ -97,6 +97,14 @@ test "fragments are set aside on a page that's all one document, or all one addr
   expect kept_tails(without_fragments(rows, ["x#b", "x#a", "x"])) == ["x#b"]
 }
 
+test "a conflict among a page's anchors doesn't reach its routes, nor one between routes its anchors" {
+  tails: List<Text> = ["app?s=1#/x", "app?s=2#/x", "app#a", "app#b"]
+  expect kept_tails(without_fragments(soft_s + ["app#tea,tea", "app#jam,jam"], tails))
+    == ["app?s=1#/x", "app#a", "app#b"]
+  expect kept_tails(without_fragments(soft_s + ["app#/tea,tea", "app#/jam,jam", "app,app"], tails))
+    == ["app?s=1#/x", "app#a"]
+}
+
 test "a fragment doesn't get an address past an exception, and is still set aside there" {
   rows = each(soft_s, soft_s.map(row => row.replace(",", "#top,")))
   tails: List<Text> = ["news?s=1#a", "news?s=2#a", "news?s=8#a", "news?s=9#a", "news#a"]

@@ -11,9 +11,10 @@ pub spec fn fragment_in(address: [u8]) -> [u8] { address[address.find_or_end('#'
 
 pub spec fn base_in(address: [u8]) -> [u8] { address.cut('#').0.cut('?').0 }
 
-// A fragment that begins "#/" or "#!" is a route. This is empty if the address has none.
-pub spec fn route_in(address: [u8]) -> [u8] {
-  fragment = fragment_in(address)
+// A fragment that begins "#/" or "#!" is a route. These are empty if there's none.
+pub spec fn route_in(address: [u8]) -> [u8] { route_of(fragment_in(address)) }
+
+pub spec fn route_of(fragment: [u8]) -> [u8] {
   if fragment.size >= 2 and fragment[0] == '#' and fragment[1] is '/' | '!' { fragment } else { [] }
 }
 

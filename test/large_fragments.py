@@ -18,7 +18,7 @@ def history():
         yield f"https://news.example/?id={n}&session=a", f"article {n}"
         yield f"https://news.example/?id={n}&session=b", f"article {n}" if n % 100 else f"corrected {n}"
         # On one page the fragment picks the document, and on another it doesn't.
-        yield f"https://app.example/#/{n}", f"view {n}"
+        yield f"https://app.example/#view{n}", f"view {n}"
         yield f"https://app.example/manual#{n}", "manual"
 
 
@@ -29,7 +29,8 @@ with open("history.csv", "w") as file:
 firsts = [f"https://news.example/?id={n}&session=c#top" for n in range(articles)]
 same_session = [f"https://news.example/?id={n}&session=c" for n in range(articles)]
 other_session = [f"https://news.example/?id={n}&session=d#top" for n in range(articles)]
-views = [f"https://app.example/#/{n}" for n in range(articles)]
+views = [f"https://app.example/#view{n}" for n in range(articles)]
+views += [f"https://app.example/manual#/{n}" for n in range(articles // 10)]
 sections = [f"https://app.example/manual#{n}" for n in range(articles)]
 with open("list.txt", "w") as file:
     file.writelines(f"{address}\n" for address in firsts + same_session + other_session + views + sections)
