@@ -477,6 +477,70 @@ test "a route counts as collected only if that very route was" with scenarios {
   with_tool(() => expect_pruned_on_site(rows, list, "--ignore-fragments --skip-collected"))
 }
 
+// `id` gets a soft rule, and the articles are its one exception. They all have this fragment.
+fn numbered_articles(fragment: Str) -> List<Text> {
+  rows = List.filled_by(4, n => "read?id={n + 1}{fragment},article{n + 1}")
+    + two_visits(numbered("id", 5), "id")
+  rows.map(row => "https://a.example/{row}")
+}
+
+test "an exception covers its page with any fragment, and however its site is spelled"
+    with scenarios {
+  list: List<(Text, Bool)> = [
+    ("https://a.example/read?id=1#top", true),
+    ("https://a.example/read?id=2#top", true),
+    ("https://a.example/read?id=1#!", true),
+    ("https://a.example/read?id=2#!", true),
+    ("https://A.example/read?id=1", true),
+    ("https://A.example/read?id=2", true),
+    ("https://me@a.example/read?id=8", true),
+    ("https://me@a.example/read?id=9", true),
+    ("https://a.example/read?id=2#top", false),
+    ("https://a.example/about?id=1#top", true),
+    ("https://a.example/about?id=2#top", false),
+    ("https://a.example/about?id=3", true),
+    ("https://a.example/read?id=1&ref=x", true),
+    ("https://a.example/read?id=2&ref=x", false),
+  ]
+  rows = numbered_articles(each("", "#comments"))
+  with_tool(() => expect_pruned(rows, list, "--pairs-per-exception 5"))
+}
+
+test "an exception covers the same when fragments are ignored" with scenarios {
+  list: List<(Text, Bool)> = [
+    ("https://A.example/read?id=1#top", true),
+    ("https://A.example/read?id=2", true),
+    ("https://A.example/read?id=1", false),
+    ("https://a.example/read?id=1#/print", true),
+    ("https://a.example/read?id=2#/print", true),
+    ("https://a.example/about?id=1#top", true),
+    ("https://a.example/about?id=2", false),
+  ]
+  rows = numbered_articles(each("", "#comments"))
+  with_tool(() => expect_pruned(rows, list, "--pairs-per-exception 5 --ignore-fragments"))
+}
+
+test "an exception on a route covers only that route" with scenarios {
+  list: List<(Text, Bool)> = [
+    ("HTTPS://a.example:/read?id=1#/print", true),
+    ("HTTPS://a.example:/read?id=2#/print", true),
+    ("https://a.example/read?id=1#/print#top", true),
+    ("https://a.example/read?id=2#/print#top", false),
+    ("https://a.example/read?id=1", true),
+    ("https://a.example/read?id=2", false),
+  ]
+  options = "--pairs-per-exception 5 {each("", "--ignore-fragments")}"
+  with_tool(() => expect_pruned(numbered_articles("#/print"), list, options))
+}
+
+test "a pair that an exception only covers still counts, but isn't merged" with scenarios {
+  rows = two_visits(["tea", "jam"], "sid") + changed_news + ["news?sid=1#a,a", "news?sid=2#a,a"]
+  with_tool(() => {
+    expect kept(rows, figs + ["news?sid=3#a"], "--pairs-per-exception 3 --skip-collected")
+      == ["figs?sid=8", "news?sid=3#a"]
+  })
+}
+
 test "--ignore-fragments takes no value" with scenarios {
   with_tool(() => {
     expect run_command("{usual} --ignore-fragments=yes").exit_code == 2
