@@ -1,10 +1,11 @@
 // The adopted rules. A search proposes them, and they're checked here against the whole history, so
 // the search needs no proof.
-part soft_rules, fragments
+part soft_rules, covers, fragments
 
 import ./address { Address, Identity, Observation }
 import ./syntax {
-  base_in, name_in, parts_settle_the_address, pieces_in, route_in, site_in, values_in,
+  base_in, name_in, parts_settle_the_address, path_in, pieces_in, route_in, route_of, site_in,
+  values_in,
 }
 import ./url_parser { Parameter }
 

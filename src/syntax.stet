@@ -25,6 +25,13 @@ pub spec fn authority_in(address: [u8]) -> [u8] {
   after_slashes.cut('/').0
 }
 
+// What follows the authority in an address's base.
+pub spec fn path_in(base: [u8]) -> [u8] {
+  after_colon = base.cut(':').1 else return []
+  after_slashes = after_colon.strip_prefix("//") else return []
+  after_slashes[after_slashes.find_or_end('/')..]
+}
+
 pub spec fn host_and_port_in(address: [u8]) -> [u8] {
   authority = authority_in(address)
   if authority.find_last('@') is some(at) { authority[at + 1..] } else { authority }
@@ -150,6 +157,17 @@ pub proof fn site_ends_at_the_path(scheme: [u8], authority: [u8], rest: [u8]) {
 
   finds_scheme_and_authority(scheme + "://" + authority + rest, scheme, authority, rest)
   finds_scheme_and_authority(scheme + "://" + authority, scheme, authority, [])
+}
+
+// No spelling of a site changes the path that follows it.
+pub proof fn path_follows_the_site(scheme: [u8], authority: [u8], path: [u8]) {
+  require not scheme.has(':'), not authority.has('/'), path.size == 0 or path[0] == '/'
+  claim path_in(scheme + "://" + authority + path) == path
+
+  prove scheme + "://" + authority + path == scheme + [':'] + ("//" + authority + path)
+
+  cut_passes_over(scheme, ':', [':'] + ("//" + authority + path))
+  cut_passes_over(authority, '/', path)
 }
 
 pub spec fn is_start_of_address(scheme: [u8], authority: [u8], rest: [u8]) -> Bool {
