@@ -22,6 +22,8 @@ None.
 10. `--ignore-fragments` sets aside an anchor and nothing else. Addresses that differ in their site,
     their path or a parameter that isn't ignored stay apart.
 11. An address with a route merges only with addresses that have the same route.
+12. Wherever an exception covers an address, no soft rule removes it. An exception covers its page under
+    every spelling of its site, and with any fragment or none. One that's on a route covers only that route.
 
 A *route* is a fragment that begins `#/` or `#!`, taken whole. Any other fragment is an *anchor*.
 
@@ -41,7 +43,9 @@ A *route* is a fragment that begins `#/` or `#!`, taken whole. Any other fragmen
   Its `duplicate_of` is then the history's first row that merges with it. So the rows' order can change
   that name, and with it `soft`, though never the list.
 - A rule covers every path on its site, whichever paths its evidence came from, except that a soft rule
-  doesn't apply on an exception.
+  doesn't apply where an exception covers the address.
+- What an exception covers plays no part in learning. So a pair on `/news#top` counts for a soft rule,
+  though `/news` is an exception and the rule won't merge that pair.
 - A parameter that was learned as part of a group is also ignored where it appears without the others.
 - An address that was observed with two fingerprints conflicts with any other observed address that a
   rule would merge it with. By itself, it blocks no rule and makes no exception, and it's pruned like any
@@ -55,7 +59,8 @@ A *route* is a fragment that begins `#/` or `#!`, taken whole. Any other fragmen
 - With `--ignore-fragments`, a page includes all of its anchors, and none of its routes. If it then has a
   conflict, soft rules don't apply there, so addresses may stay that would go without the option. Anchors
   are still set aside there, as rule 8 needs, except among addresses that have a conflict under firm rules
-  alone. Those keep all their anchors apart, even ones that the history never saw.
+  alone. Those keep all their anchors apart, even ones that the history never saw. Unlike an exception, such
+  a conflict holds only for the site as it was spelled.
 - A different fragment never makes a removal `soft`.
 - A rule covers every use of its parameter, blank or repeated, however its name is escaped. Names are
   case-sensitive, and the report shows them percent-encoded. An empty piece, as in `?a&&b`, is named "",

@@ -66,12 +66,17 @@ rules are learned as usual, and then the other parameters may get *soft* rules.
     tmp/query-params history.csv list.txt --report tmp/report.json --pairs-per-exception 5
 
 A *page* is all the addresses that both kinds of rule together would merge, and an *exception* is a page
-with a conflict. Only firm rules apply there, even to addresses that the history never saw. An exception
-gives no supporting pairs, and counts once against each soft rule whose parameter differs among its
-observed addresses. A soft rule needs `--min-pairs` pairs, and N for each exception against it.
+with a conflict. An exception gives no supporting pairs, and counts once against each soft rule whose
+parameter differs among its observed addresses. A soft rule needs `--min-pairs` pairs, and N for each
+exception against it.
+
+Only firm rules apply to the addresses that an exception *covers*, even ones that the history never saw. It
+covers its page under every spelling of the site, and with any fragment or none. But an exception that's
+on a [route](#fragments) covers only that route.
 
 **Soft rules can lose documents.** A parameter that really matters on only a few pages, such as `page`,
-can get one. That loses documents on pages where the history shows no conflict.
+can get one. That loses documents on pages where the history shows no conflict. An added parameter with no
+rule makes another page, so an exception on `/read?id=1` doesn't cover `/read?id=1&ref=x`.
 
 The report gains `pairs_per_exception`, `soft_rules`, each with its number of `exceptions`, and
 `exceptions`, each with its `site`, the `parameters` that it counts against and a conflict as `evidence`.
@@ -115,11 +120,12 @@ give the same document. Only the exact addresses in the history are safe from a 
 - With `--pairs-per-exception`, `soft` is true exactly when the two differ in more than their fragments
   and the parameters that have firm rules.
 - Without `--ignore-fragments`, addresses merge exactly when they're on the same site and are written the
-  same, apart from parameters for which that site has a rule. On an exception, that has to be a firm rule.
-  On a site with no rules, only identical addresses merge.
+  same, apart from parameters for which that site has a rule. Where an exception covers them, that has to
+  be a firm rule. On a site with no rules, only identical addresses merge.
 - `--ignore-fragments` lets their anchors differ too, and nothing else. All such addresses merge, except
-  on [a page with a conflict](#fragments). The option never merges two past addresses with different
-  fingerprints, and soft rules stay off an exception whatever anchor is added to it.
+  on [a page with a conflict](#fragments) or one that an exception covers. The option never merges two past
+  addresses with different fingerprints.
+- With or without that option, no soft rule merges an address that an exception covers with any other.
 - An address with a route merges only with addresses that have the same route.
 - `--pairs-per-exception` leaves the firm rules as they are, and only shortens the list: two addresses
   that merge without it also merge with it. That holds with `--ignore-fragments` too.

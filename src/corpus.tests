@@ -154,6 +154,7 @@ pub fn Crawl.visits(self) -> List<Visit> {
   var rng = random.new(@seed)
   others = Name.all.filter(name => @matters != name)
   fragments = [Fragment.absent] + rng.sample(Fragment.all[1..], 2)
+  respelling = if rng.chance(0.3) { 0.5 } else { 0.0 }
   density = 0.15 + rng.float() / 2.0
   List.filled_by(rng.between(10, 36), _ => {
     site = if rng.chance(0.9) { Site.one } else { Site.two }
@@ -172,6 +173,7 @@ pub fn Crawl.visits(self) -> List<Visit> {
     }
 
     document = link.without(others).text()
+    link.is_respelled = rng.chance(respelling)
     fingerprint: Text = match rng.below(20) {
       0 => "denied"
       1 => "{document} corrected"

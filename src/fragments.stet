@@ -72,6 +72,14 @@ pub proof fn observed_documents_stay_apart(rules: Rules, a: Observation, b: Obse
     prove identity_under(rules.by_site, rules.soft, a.address)
       != identity_under(rules.by_site, rules.soft, b.address)
     fragments_count_only_in_conflicts(rules, a.address, b.address)
+  } else {
+    spec page = page_of(rules.by_site, rules.soft, a.address)
+    identity_stays_on_the_page(rules.by_site, rules.soft, a.address)
+    identity_stays_on_the_page(rules.by_site, rules.soft, b.address)
+    prove identity_under(rules.by_site, rules.soft, a.address)
+      != identity_under(rules.by_site, rules.soft, b.address)
+    covers_are_found(rules, page)
+    soft_rules_stop_at_exceptions(rules, a.address, b.address)
   }
 }
 
@@ -89,36 +97,22 @@ pub proof fn fragments_count_only_in_conflicts(rules: Rules, a: Address, b: Addr
   spec other = page_of(rules.by_site, rules.soft, b).without_anchor()
   claim if rules.identity(a) == rules.identity(b) { page == other }
   claim (rules.identity(a) == rules.identity(b))
-    == if not has_fragment_conflict(rules.by_site, rules.soft, rules.history, page) {
-      page == other
-    } else if not has_fragment_conflict(rules.by_site, no_soft_rules, rules.history, firm_page) {
-      firm_page == firm_identity(rules.by_site, b).without_anchor()
-    } else {
-      firm_identity(rules.by_site, a) == firm_identity(rules.by_site, b)
-    }
+    == if not has_fragment_conflict(rules.by_site, rules.soft, rules.history, page)
+        and not is_covered(rules, page) {
+          page == other
+        } else if not has_fragment_conflict(
+          rules.by_site, no_soft_rules, rules.history, firm_page,
+        ) {
+          firm_page == firm_identity(rules.by_site, b).without_anchor()
+        } else {
+          firm_identity(rules.by_site, a) == firm_identity(rules.by_site, b)
+        }
 
+  covers_are_found(rules, page)
   identity_stays_on_the_page(rules.by_site, rules.soft, a)
   identity_stays_on_the_page(rules.by_site, rules.soft, b)
   prove if rules.identity(a) == rules.identity(b) { page == other }
   firm_rules_stay_on_the_page(rules.by_site, rules.soft, a, b)
-}
-
-// No anchor gets an address past an exception.
-pub proof fn exceptions_cover_every_fragment(
-  rules: Rules,
-  exception: Identity,
-  a: Address,
-  b: Address,
-) {
-  require rules.ignores_fragments()
-  require is_exception(rules.by_site, rules.soft, rules.history, exception)
-  require page_of(rules.by_site, rules.soft, a).without_anchor() == exception.without_anchor()
-  claim if rules.identity(a) == rules.identity(b) {
-    firm_identity(rules.by_site, a).without_anchor()
-      == firm_identity(rules.by_site, b).without_anchor()
-  }
-
-  fragments_count_only_in_conflicts(rules, a, b)
 }
 
 // With fragments ignored or not, what merges without soft rules also merges with them.
@@ -155,18 +149,17 @@ proof fn firm_rules_stay_on_the_page(by_site: Proposal, soft: SoftRules, a: Addr
   identity_stays_on_the_page(by_site, soft, b)
 }
 
-// A conflict stops the soft rules first, since they may not part what would merge without them. If
-// it's still there, the anchor counts too.
-fn identity_ignoring_fragment(
-  by_site: Proposal,
-  soft: SoftRules,
+// A conflict or an exception stops the soft rules first, since they may not part what would merge
+// without them. If there's still a conflict, the anchor counts too.
+fn Rules.identity_ignoring_fragment(
+  self,
   conflicts: FragmentConflicts,
   address: Address,
 ) -> Identity {
-  page = page_of(by_site, soft, address).without_anchor()
-  if not conflicts.under_all_rules.has(page) { return page }
+  page = page_of(@by_site, @soft, address).without_anchor()
+  if not conflicts.under_all_rules.has(page) and not @has_cover(page) { return page }
 
-  firm = firm_identity(by_site, address)
+  firm = firm_identity(@by_site, address)
   firm_page = firm.without_anchor()
   if conflicts.under_firm_rules.has(firm_page) { firm } else { firm_page }
 }

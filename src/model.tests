@@ -69,16 +69,23 @@ pub fn Model.qualifies(self, required: Int, per_exception: Int) -> Bool {
 
 pub fn Model.adding(self, names: [Name]) -> Model { Model { ..self, soft: @soft + names } }
 
+fn Model.is_covered(self, link: Link) -> Bool {
+  @exceptions().any(exception => {
+    Link { ..exception, is_respelled: link.is_respelled, fragment: link.fragment } == @page(link)
+      and (not exception.fragment.is_route or exception.fragment == link.fragment)
+  })
+}
+
 // Two links merge if this is the same for both.
 pub fn Model.document(self, link: Link) -> (Link, Link?) {
   page = @page(link)
-  (page, if @exceptions().has(page) { link.without(@firm) } else { none })
+  (page, if @is_covered(link) { link.without(@firm) } else { none })
 }
 
 // The same with --ignore-fragments. It sets aside as much as it can without a conflict.
 pub fn Model.document_ignoring_fragment(self, link: Link) -> (Link, Link?) {
   page = @page(link).without_anchor()
-  if not @conflicts_around(link, @firm + @soft) { return (page, none) }
+  if not @conflicts_around(link, @firm + @soft) and not @is_covered(link) { return (page, none) }
 
   firm = link.without(@firm)
   (page, if @conflicts_around(link, @firm) { firm } else { firm.without_anchor() })

@@ -4,8 +4,8 @@ part soft_rules, covers, fragments
 
 import ./address { Address, Identity, Observation }
 import ./syntax {
-  base_in, name_in, parts_settle_the_address, path_in, pieces_in, route_in, route_of, site_in,
-  values_in,
+  base_in, name_in, parts_settle_the_address, path_in, path_of, pieces_in, route_in, route_of,
+  site_in, values_in,
 }
 import ./url_parser { Parameter }
 
@@ -23,6 +23,7 @@ pub type Rules {
   pub readonly required: RequiredPairs,
   pub readonly by_site: Proposal,  // the firm rules
   pub readonly soft: SoftRules,
+  pub readonly covered: Set<Cover> = Set(),                    // what each exception covers
   pub readonly fragment_conflicts: FragmentConflicts? = none,  // none unless fragments are ignored
 }
   claim never_merges_different_documents(@by_site, @soft, @history)
@@ -30,6 +31,7 @@ pub type Rules {
   claim exceptions_are_real(@by_site, @soft, @history)
   claim every_soft_rule_is_supported(@by_site, @soft, @history, @required)
   claim every_exception_is_counted(@by_site, @soft, @history)
+  claim are_covers_of(@soft, @covered)
   claim if @fragment_conflicts is some(conflicts) {
     are_fragment_conflicts(conflicts.under_all_rules, @by_site, @soft, @history)
       and are_fragment_conflicts(conflicts.under_firm_rules, @by_site, no_soft_rules, @history)
@@ -134,14 +136,17 @@ pub fn Rules.has_firm(self, site: Str, name: Str) -> Bool {
 }
 
 pub fn Rules.identity(self, address: Address) -> Identity {
-  // A list is pruned by the very identities that were checked against the history.
-  claim if not @ignores_fragments() { result == identity_under(@by_site, @soft, address) }
-
-  if @fragment_conflicts is some(conflicts) {
-    return identity_ignoring_fragment(@by_site, @soft, conflicts, address)
+  // A list is pruned by the identities that were checked against the history, or by finer ones.
+  claim if not @ignores_fragments() {
+    result == identity_under(@by_site, @soft, address) or result == firm_identity(@by_site, address)
   }
 
-  identity_under(@by_site, @soft, address)
+  if @fragment_conflicts is some(conflicts) {
+    return @identity_ignoring_fragment(conflicts, address)
+  }
+
+  page = page_of(@by_site, @soft, address)
+  if @has_cover(page) { firm_identity(@by_site, address) } else { page }
 }
 
 // What was learned elsewhere never costs a site an address: on one with no rules of its own, only
@@ -196,7 +201,8 @@ pub proof fn few_documents_make_no_rule(rules: Rules, site: Str, name: Str, docu
   }
 }
 
-// On an exception only the firm rules apply, and elsewhere both kinds do.
+// The identity by which rules are learned and checked. On an exception only the firm rules apply,
+// and elsewhere both kinds do.
 fn identity_under(by_site: Proposal, soft: SoftRules, address: Address) -> Identity {
   if not soft.by_site.has(address.parts.site) { return firm_identity(by_site, address) }
   page = page_of(by_site, soft, address)

@@ -98,23 +98,24 @@ pub fn Rules.with_soft(take self, take soft: SoftRules) -> Rules? {
   if not are_exceptions_counted(@by_site, soft, @history) { return none }
   if not is_safe(@by_site, soft, @history) { return none }
   if not is_softly_supported(@by_site, soft, @history, @required) { return none }
-  Rules { ..self, soft }
+  Rules { ..self, covered: covers_of(soft), soft }
 }
 
-// On an exception only firm rules merge addresses, even ones that the history never saw. Elsewhere
-// all of a page merges, and nothing else does.
+// Where an exception covers them, only firm rules merge addresses, even ones that the history never
+// saw. Elsewhere all of a page merges, and nothing else does.
 pub proof fn soft_rules_stop_at_exceptions(rules: Rules, a: Address, b: Address) {
   require not rules.ignores_fragments()
 
   spec page = page_of(rules.by_site, rules.soft, a)
   claim (rules.identity(a) == rules.identity(b))
-    == if is_exception(rules.by_site, rules.soft, rules.history, page) {
+    == if is_covered(rules, page) {
       firm_identity(rules.by_site, a) == firm_identity(rules.by_site, b)
     } else {
       page == page_of(rules.by_site, rules.soft, b)
     }
 
   spec other = page_of(rules.by_site, rules.soft, b)
+  covers_are_found(rules, page)
   identity_stays_on_the_page(rules.by_site, rules.soft, a)
   identity_stays_on_the_page(rules.by_site, rules.soft, b)
   prove if rules.identity(a) == rules.identity(b) { page == other }

@@ -140,6 +140,14 @@ fn host_and_port_of(address: [u8]) -> [u8] {
   authority.cut_last('@').1 else authority
 }
 
+pub fn path_of(base: [u8]) -> [u8] {
+  claim result == path_in(base)
+
+  after_colon = base.cut(':').1 else return []
+  after_slashes = after_colon.strip_prefix("//") else return []
+  after_slashes[after_slashes.find_or_end('/')..]
+}
+
 fn check_parameter(piece: Str, parameter: Parameter) -> Bool {
   claim result == is_parameter_in(piece, parameter)
 
