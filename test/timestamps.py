@@ -1,0 +1,38 @@
+#!/usr/bin/env python3
+"""Runs the built program, $PROGRAM, on a year of hourly visits whose whole query is a timestamp.
+
+Each visit brings a new parameter name, so any work that's done again for each name takes minutes.
+"""
+import json
+import os
+import resource
+import subprocess
+
+site = "https://a.example"
+stamps = [str(1_700_000_000 + 3600 * n) for n in range(8760)]
+
+
+def learn(rows, *options):
+    """Returns the report. It limits processor time, which a busy machine doesn't add to."""
+    with open("history.csv", "w") as file:
+        file.write("address,fingerprint\n")
+        file.writelines(f"{site}{address},{fingerprint}\n" for address, fingerprint in rows)
+    command = [os.environ["PROGRAM"], "history.csv", "list.txt", "--report", "report.json", *options]
+    subprocess.run(command, check=True, preexec_fn=lambda: resource.setrlimit(resource.RLIMIT_CPU, (20, 20)))
+    with open("report.json") as file:
+        return json.load(file)
+
+
+def feed(newest, new):
+    """Each visit fetches the `newest` articles, of which some are `new`."""
+    return [(f"/a{a}?{stamp}", f"doc{a}") for n, stamp in enumerate(stamps) for a in range(new * n, new * n + newest)]
+
+
+open("list.txt", "w").close()
+
+# The first and last visits are short of pairs, and without them so are the next.
+report = learn(feed(4, 2) + [(f"/old{n}", f"old{n}") for n in range(100_000)])
+assert report["rules"] == []
+assert report["rejected"] == [
+    {"reason": "too_few_pairs", "site": site, "parameter": stamp, "supporting_pairs": 0} for stamp in stamps
+]
