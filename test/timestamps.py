@@ -3,6 +3,7 @@
 
 Each visit brings a new parameter name, so any work that's done again for each name takes minutes.
 """
+import itertools
 import json
 import os
 import resource
@@ -23,9 +24,22 @@ def learn(rows, *options):
         return json.load(file)
 
 
-def feed(newest, new):
+def feed(newest, new, address="/a{number}?{stamp}"):
     """Each visit fetches the `newest` articles, of which some are `new`."""
-    return [(f"/a{a}?{stamp}", f"doc{a}") for n, stamp in enumerate(stamps) for a in range(new * n, new * n + newest)]
+    return [
+        (address.format(number=number, stamp=stamp), f"doc{number}")
+        for n, stamp in enumerate(stamps)
+        for number in range(new * n, new * n + newest)
+    ]
+
+
+def page(path, editions):
+    """Each visit fetches this page, which goes through that many editions in the year."""
+    return [(f"{path}?{stamp}", f"{path} {n * editions // len(stamps)}") for n, stamp in enumerate(stamps)]
+
+
+def ruled(rules):
+    return [rule["parameter"] for rule in rules]
 
 
 open("list.txt", "w").close()
@@ -36,3 +50,13 @@ assert report["rules"] == []
 assert report["rejected"] == [
     {"reason": "too_few_pairs", "site": site, "parameter": stamp, "supporting_pairs": 0} for stamp in stamps
 ]
+
+# Feeds of each shape, beside a front page that's missing, never changes or always does. The timestamps
+# stand or fall with the first and the last, which have the fewest pairs.
+addresses = itertools.cycle(["/a{number}?{stamp}", "/read?id={number}&{stamp}"])
+for (newest, new), editions in itertools.product([(2, 1), (3, 1), (4, 2), (6, 2)], [0, 1, len(stamps)]):
+    front = page("/", editions) if editions else []
+    report = learn(feed(newest, new, next(addresses)) + front, "--pairs-per-exception", "5")
+    is_firm = editions <= 1 and newest - new + editions >= 3
+    assert ruled(report["rules"]) == (stamps if is_firm else []), (newest, new, editions)
+    assert report["soft_rules"] == [], (newest, new, editions)
