@@ -2,7 +2,9 @@
 // document differ in all of them or in none. So they have the same supporting pairs, and a part of
 // a bundle has none without the rest. Most parameters are in a bundle of their own.
 import ./address { Observation }
-import ./evidence { holders_by_name, supported_together }
+import ./evidence { holders_by_name }
+import ./narrowing { widest_supported }
+import ./rules { RequiredPairs }
 
 // `holders` are the members that have any of these parameters.
 pub data Bundle { names: List<Text>, holders: List<Size> }
@@ -12,18 +14,14 @@ pub fn find_bundles(
   history: [Observation],
   members: [Size],
   firm: Set<Text>,
-  required: Int,
+  required: RequiredPairs,
 ) -> List<Bundle> {
   holders = holders_by_name(history, members)
-  var names = holders.keys().filter(name => not firm.has(name) and holders[name].size >= required)
+  open = holders.keys().filter(name => not firm.has(name) and holders[name].size >= required)
 
-  // One that lacks pairs with all of these ignored always will, and the others' may depend on it.
-  loop {
-    if names.is_empty() { return [] }
-    tried = names.size
-    names = supported_together(history, members, firm, names, required).map(((name, _)) => name)
-    if names.size == tried { break }
-  }
+  // One that lacks pairs with all of these ignored always will.
+  names = widest_supported(history, members, firm, open, required).map(((name, _)) => name)
+  if names.is_empty() { return [] }
 
   changes = find_changes(history, members, firm, names)
   names.group_by(name => changes[name]).map((_, together) => Bundle {

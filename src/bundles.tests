@@ -2,7 +2,7 @@ import ./corpus { Crawl, Name, csv_rows }
 import ./model { Required, is_pair, support }
 import ./samples { history_of }
 
-fn bundled(rows: [Text], required: Int = 1) -> List<List<Text>> {
+fn bundled(rows: [Text], required: RequiredPairs = 1) -> List<List<Text>> {
   members = List<Size>.filled_by(rows.size, at => at)
   find_bundles(history_of(rows), members, Set(), required).map(bundle => bundle.names)
 }

@@ -2,8 +2,9 @@
 part rivals
 
 import ./address { Observation }
-import ./evidence { holders_by_name, supported_together }
+import ./evidence { holders_by_name }
 import ./merging { Merging }
+import ./narrowing { widest_supported }
 import ./rules { Pair, Proposal, RequiredPairs, Rules }
 
 // Why a parameter can't be ignored on top of its site's rules.
@@ -140,14 +141,9 @@ fn Search.adopt_singly(edit self) -> Bool {
 fn Search.adopt_together(edit self) -> Bool {
   var names =
     @open_names().filter(name => @holders[name].size >= @required and not @held_back.has(name))
-  while not names.is_empty() {
-    supported = supported_together(@history, @members, @merging.ignored, names, @required)
-
-    // Some of their pairs may have depended on the names that fell short.
-    if supported.size < names.size {
-      names = supported.map(((name, _)) => name)
-      continue
-    }
+  loop {
+    supported = widest_supported(@history, @members, @merging.ignored, names, @required)
+    if supported.is_empty() { return false }
 
     var attempt = copy @merging
     names.clear()
@@ -161,6 +157,4 @@ fn Search.adopt_together(edit self) -> Bool {
       return true
     }
   }
-
-  false
 }

@@ -1,7 +1,7 @@
 // One site's observations, grouped into pages by its firm rules and its soft rules so far. Trying
 // more looks only at the addresses that have them, and at a few of each page that those would join.
 import ./address { Identity, Observation }
-import ./evidence { find_conflict, find_differences, one_per_document }
+import ./evidence { Standing, find_conflict, find_differences, one_per_document }
 import ./rules { Pair, SoftRule }
 
 pub type Pages {
@@ -21,8 +21,6 @@ type Page {
 // What the pages say of a soft rule, or a change in that. A document may have pairs on several
 // pages, and counts until the last of them becomes an exception.
 type Tally { pages_by_document: Map<Text, Int> = Map(), exceptions: Int = 0 }
-
-pub data Standing { pairs: Int, exceptions: Int }
 
 // What would come of ignoring some more parameters.
 pub type Trial {

@@ -1,14 +1,14 @@
 // Searches each site's history for soft rules, once its firm rules are settled.
 import ./bundles { Bundle, find_bundles }
+import ./evidence { Threshold }
 import ./learn { Findings, members_by_site }
-import ./pages { Pages, Standing }
+import ./pages { Pages }
 import ./rules { RequiredPairs, SoftRules }
 
 // The search of one site. No refusal is final, since ignoring more may add pairs or join
 // exceptions.
 type Search {
-  required: RequiredPairs,
-  pairs_per_exception: RequiredPairs,
+  threshold: Threshold,
   open: List<Bundle>,  // those with no rules yet, the best supported first
   pages: Pages,
 }
@@ -22,13 +22,14 @@ pub fn soften(take findings: Findings, pairs_per_exception: RequiredPairs) -> Fi
 
   Findings { rules: firm, rejections } = take findings
   var soft = SoftRules { pairs_per_exception }
+  threshold = Threshold { required: firm.required, pairs_per_exception }
   for site, members in members_by_site(firm.history) {
     ignored = if firm.by_site.get(site) is some(rules) { Set.of(rules.keys()) } else { Set() }
     open = find_bundles(firm.history, members, ignored, firm.required)
     if open.is_empty() { continue }
 
     pages = Pages.new(firm.history, members, ignored)
-    var search = Search { required: firm.required, pairs_per_exception, open, pages }
+    var search = Search { threshold, open, pages }
     while search.adopt_singly() or search.adopt_together() {}
 
     found = search.pages.soft_rules()
@@ -43,16 +44,12 @@ pub fn soften(take findings: Findings, pairs_per_exception: RequiredPairs) -> Fi
   }
 }
 
-fn Search.qualifies(self, standing: Standing) -> Bool {
-  standing.pairs >= @required and standing.exceptions <= standing.pairs / @pairs_per_exception
-}
-
 // Tries each open bundle on top of the rules so far. Returns whether it adopted any.
 fn Search.adopt_singly(edit self) -> Bool {
   var qualified = List<(Bundle, Int)>()
   for bundle in @open {
     standings = @pages.standings(@pages.trial(bundle.names, bundle.holders))
-    if standings.all((_, standing) => @qualifies(standing)) {
+    if standings.all((_, standing) => @threshold.is_met_by(standing)) {
       qualified.push((bundle, standings[bundle.names[0]].pairs))
     }
   }
@@ -61,7 +58,9 @@ fn Search.adopt_singly(edit self) -> Bool {
   qualified.sort_by(((bundle, pairs)) => (-pairs, bundle.names[0][..]))
   for (bundle, _) in qualified {
     trial = @pages.trial(bundle.names, bundle.holders)
-    if @pages.standings(trial).all((_, standing) => @qualifies(standing)) { @pages.adopt(trial) }
+    if @pages.standings(trial).all((_, standing) => @threshold.is_met_by(standing)) {
+      @pages.adopt(trial)
+    }
   }
 
   adopted_any = not qualified.is_empty()
@@ -76,7 +75,7 @@ fn Search.adopt_together(edit self) -> Bool {
   while group.size > 1 {
     holders = Set.of(group.flat_map(bundle => bundle.holders)).into_list()
     trial = @pages.trial(group.flat_map(bundle => bundle.names), holders)
-    short = @pages.standings(trial).filter((_, standing) => not @qualifies(standing))
+    short = @pages.standings(trial).filter((_, standing) => not @threshold.is_met_by(standing))
     if short.is_empty() {
       @pages.adopt(trial)
       @open.retain(bundle => not @pages.ignored.has(bundle.names[0]))

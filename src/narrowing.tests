@@ -1,0 +1,43 @@
+import ./corpus { Crawl, Name, csv_rows }
+import ./learn { members_by_site }
+import ./model { Model, Required }
+import ./samples { history_of }
+
+fn keys_of(names: [Name]) -> List<Text> { names.map(name => copy name.key).sorted() }
+
+test "after each drop, those that fall short are the slow model's" (
+  crawl: Crawl,
+  drops: List<Name>,
+  required: Required,
+  pairs_per_exception: Required,
+) {
+  visits = crawl.visits().filter(visit => visit.link.site == :one)
+  history = history_of(csv_rows(visits))
+  members = members_by_site(history).values().flat_map(own => own)
+  var group = Name.all.filter(name => holders_by_name(history, members).has(name.key))
+  pages = members.group_by(at => history[at].address.identity(_ => true)).values()
+  threshold = Threshold { required, pairs_per_exception }
+  var narrowing = Narrowing.new(history, pages, Set(), Set.of(keys_of(group)), threshold)
+  for dropped in drops {
+    if not group.has(dropped) { continue }
+    group.retain(name => name != dropped)
+    narrowing.drop([dropped.key])
+
+    model = Model { visits, firm: [], soft: group }
+    short = group.filter(
+      name => model.pairs(name)
+        < max(required, pairs_per_exception * model.exceptions_against(name))
+    )
+    expect narrowing.short.keys().sorted() == keys_of(short)
+  }
+}
+
+test "a group that falls short at its ends is narrowed down to the part that holds" {
+  // Each visit fetches two articles, and one is new. The first three visits also fetch a third.
+  feed = List.filled_by(18, n => "http://a/{(n + 1) / 2}?{n / 2},{(n + 1) / 2}")
+  extra = List.filled_by(each(0, 3), n => "http://a/extra?{n},extra")
+  history = history_of(feed + extra)
+  members = List<Size>.filled_by(history.size, at => at)
+  left = widest_supported(history, members, Set(), List.filled_by(9, n => "{n}"), 2)
+  expect left.map(((name, _)) => name).sorted() == List.filled_by(extra.size, n => "{n}")
+}
