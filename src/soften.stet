@@ -1,13 +1,18 @@
 // Searches each site's history for soft rules, once its firm rules are settled.
+import ./address { Observation }
 import ./bundles { Bundle, find_bundles }
 import ./evidence { Threshold }
 import ./learn { Findings, members_by_site }
+import ./narrowing { Narrowing }
 import ./pages { Pages }
 import ./rules { RequiredPairs, SoftRules }
 
 // The search of one site. No refusal is final, since ignoring more may add pairs or join
 // exceptions.
 type Search {
+  history: [Observation],
+  members: [Size],
+  firm: Set<Text>,
   threshold: Threshold,
   open: List<Bundle>,  // those with no rules yet, the best supported first
   pages: Pages,
@@ -29,7 +34,7 @@ pub fn soften(take findings: Findings, pairs_per_exception: RequiredPairs) -> Fi
     if open.is_empty() { continue }
 
     pages = Pages.new(firm.history, members, ignored)
-    var search = Search { threshold, open, pages }
+    var search = Search { history: firm.history, members, firm: ignored, threshold, open, pages }
     while search.adopt_singly() or search.adopt_together() {}
 
     found = search.pages.soft_rules()
@@ -71,34 +76,52 @@ fn Search.adopt_singly(edit self) -> Bool {
 // Parameters that mostly change together may lack pairs one by one. So this tries all the open
 // bundles at once, and narrows them down until the rest qualify. Returns whether it adopted any.
 fn Search.adopt_together(edit self) -> Bool {
-  var group = copy @open
-  while group.size > 1 {
-    holders = Set.of(group.flat_map(bundle => bundle.holders)).into_list()
-    trial = @pages.trial(group.flat_map(bundle => bundle.names), holders)
-    short = @pages.standings(trial).filter((_, standing) => not @threshold.is_met_by(standing))
-    if short.is_empty() {
-      @pages.adopt(trial)
-      @open.retain(bundle => not @pages.ignored.has(bundle.names[0]))
-      return true
-    }
+  group = @narrowed_down()
+  if group.size < 2 { return false }
 
-    suspects = group.filter(bundle => bundle.names.any(name => short.has(name)))
-    dropped = least_supported(if suspects.is_empty() { group } else { suspects })
-    group.retain(bundle => not dropped.has(bundle.names[0]))
+  holders = Set.of(group.flat_map(bundle => bundle.holders)).into_list()
+  @pages.adopt(@pages.trial(group.flat_map(bundle => bundle.names), holders))
+  @open.retain(bundle => not @pages.ignored.has(bundle.names[0]))
+  true
+}
+
+// Drops open bundles until the rest qualify along with the soft rules so far, or none is left.
+fn Search.narrowed_down(self) -> List<Bundle> {
+  if @open.size < 2 { return [] }
+  var ranks = Map<Text, Size>()  // the position in `open` of each parameter that's left
+  for rank, bundle in @open {
+    for name in bundle.names { ranks[name] = rank }
   }
 
-  false
+  soft = @pages.ignored.difference(@firm).union(Set.of(ranks.keys()))
+  pages = @members
+    .group_by(at => @history[at].address.identity(name => @firm.has(name) or soft.has(name)))
+    .values()
+  var narrowing = Narrowing.new(@history, pages, @firm, soft, @threshold)
+  while not narrowing.short.is_empty() and not ranks.is_empty() {
+    suspects = narrowing.short.filter_map(name => ranks.get(name))
+    dropped =
+      least_supported(@bundles_at(if suspects.is_empty() { ranks.values() } else { suspects }))
+    for name in dropped { ranks.swap_remove(name) }
+    narrowing.drop(dropped)
+  }
+
+  @bundles_at(ranks.values())
+}
+
+fn Search.bundles_at(self, ranks: [Size]) -> List<Bundle> {
+  Set.of(ranks).keys().sorted().map(rank => @open[rank])
 }
 
 // The parameter that picks the article makes others fall short with it, so a group loses only a few
-// bundles at a time. This names the last one, and any before it that fit in a quarter of the
-// holders. The trials then shrink quickly, however many parameters a site has.
-fn least_supported(bundles: [Bundle]) -> Set<Text> {
-  var room = bundles.sum(bundle => bundle.holders.size) / 4, names = Set<Text>()
+// bundles at a time. This names the last one's parameters, and those of any before it that fit in a
+// quarter of the holders. The group then shrinks quickly, however many parameters a site has.
+fn least_supported(bundles: [Bundle]) -> List<Text> {
+  var room = bundles.sum(bundle => bundle.holders.size) / 4, names = List<Text>()
   for bundle in reverse bundles {
     room -= bundle.holders.size
     if room < 0 and not names.is_empty() { break }
-    names.add(bundle.names[0])
+    names.extend(bundle.names)
   }
 
   names
