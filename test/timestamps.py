@@ -60,3 +60,19 @@ for (newest, new), editions in itertools.product([(2, 1), (3, 1), (4, 2), (6, 2)
     is_firm = editions <= 1 and newest - new + editions >= 3
     assert ruled(report["rules"]) == (stamps if is_firm else []), (newest, new, editions)
     assert report["soft_rules"] == [], (newest, new, editions)
+
+# Ten pages are also fetched plainly, so each timestamp gets its soft rule alone, on the same ten pages.
+paths = [f"/p{n}" for n in range(9)]
+rows = [("/", "front")] + page("/", len(stamps))
+for path in paths:
+    rows += [(path, f"{path} 0")] + page(path, 1)
+report = learn(rows, "--pairs-per-exception", "5")
+assert report["rules"] == [] and report["rejected"] == []
+assert [(rule["parameter"], rule["supporting_pairs"], rule["exceptions"]) for rule in report["soft_rules"]] == [
+    (stamp, 9, 1) for stamp in stamps
+]
+for rule in report["soft_rules"]:
+    assert [(pair["first"]["address"], pair["second"]["address"]) for pair in rule["evidence"]] == [
+        (f"{site}{path}?{rule['parameter']}", f"{site}{path}") for path in paths[:3]
+    ]
+assert [exception["parameters"] for exception in report["exceptions"]] == [stamps]
