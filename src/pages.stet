@@ -4,6 +4,10 @@ import ./address { Identity, Observation }
 import ./evidence { Standing, find_conflict, find_differences, one_per_document }
 import ./rules { Pair, SoftRule }
 
+// Four of a page's observations show any conflict or new difference with another page's. The rest
+// only give a wider choice of pairs, and all of them would be thousands on a page of timestamps.
+const max_witnesses = 16
+
 pub type Pages {
   history: [Observation],
   pub readonly ignored: Set<Text>,  // the parameters with a rule of either kind
@@ -12,10 +16,9 @@ pub type Pages {
 }
 
 type Page {
-  // Enough of its observations to show any conflict or difference with another page's.
-  witnesses: List<Size>,
+  witnesses: List<Size>,  // its first two observations, then those of its conflict and differences
   conflict: Pair? = none,
-  differences: List<(Text, Pair)> = [],  // the soft rules' parameters that differ on it
+  differences: Map<Text, Pair> = Map(),  // the soft rules' parameters that differ on it
 }
 
 // What the pages say of a soft rule, or a change in that. A document may have pairs on several
@@ -25,8 +28,8 @@ type Tally { pages_by_document: Map<Text, Int> = Map(), exceptions: Int = 0 }
 // What would come of ignoring some more parameters.
 pub type Trial {
   replaced: Set<Identity> = Set(),
-  merged: Map<Identity, Page> = Map(),
-  changes: Map<Text, Tally>,  // for those parameters, and for the soft rules on the same pages
+  merged: Map<Identity, Page> = Map(),  // with only the differences that their witnesses show
+  changes: Map<Text, Tally>,            // for the parameters of those differences
 }
 
 // No two of `members` may have both the same address and the same fingerprint, and the firm rules
@@ -50,7 +53,18 @@ fn Page.new(history: [Observation], members: [Size], is_soft: fn(Str) -> Bool) -
   var witnesses = Set.of(members.first_items(2))
   if conflict is some(pair) { witnesses.extend([pair.first, pair.second]) }
   for (_, pair) in differences { witnesses.extend([pair.first, pair.second]) }
-  Page { witnesses: witnesses.into_list(), conflict, differences }
+  Page {
+    witnesses: witnesses.keys().first_items(max_witnesses),
+    conflict,
+    differences: Map.of_pairs(differences),
+  }
+}
+
+// Enough of its observations to show every one of its differences.
+fn Page.all_witnesses(self) -> List<Size> {
+  var all = Set.of(@witnesses)
+  for _, pair in @differences { all.extend([pair.first, pair.second]) }
+  all.into_list()
 }
 
 // `holders` are the members that have any of these parameters.
@@ -60,38 +74,75 @@ pub fn Pages.trial(self, names: [Text], holders: [Size]) -> Trial {
   for identity, arrivals in holders.group_by(
     at => @history[at].address.identity(name => tried.has(name) or @ignored.has(name))
   ) {
+    // The page that they join keeps its differences, so it's enough to look at a few of it.
     var members = List<Size>()
-    joining = arrivals.map(at => @history[at].address.identity(name => @ignored.has(name)))
-    for part in [identity] + joining {
+    if @pages.get(identity) is some(joined) {
+      trial.replaced.add(identity)
+      members.extend(joined.witnesses)
+    }
+
+    for at in arrivals {
+      part = @history[at].address.identity(name => @ignored.has(name))
       if @pages.get(part) is some(page) and trial.replaced.add(part) {
-        members.extend(page.witnesses)
-        trial.count(@history, page, -1)
+        members.extend(page.all_witnesses())
+        for name, _ in page.differences { count(edit trial.changes, @history, page, name, -1) }
       }
     }
 
     page = Page.new(@history, members, name => tried.has(name) or @tallies.has(name))
-    trial.count(@history, page, 1)
+    for name, _ in page.differences {
+      count(edit trial.changes, @history, page, name, 1)
+      if @pages.get(identity) is some(joined) and joined.differences.has(name) {
+        count(edit trial.changes, @history, joined, name, -1)
+      }
+    }
+
     trial.merged[identity] = page
   }
 
   trial
 }
 
-fn Trial.count(edit self, history: [Observation], page: Page, times: Int) {
-  for (name, pair) in page.differences {
-    edit change = @changes.get_or_insert(name, Tally {})
-    if page.conflict is none {
-      change.pages_by_document.get_or_insert(history[pair.first].fingerprint, 0) += times
-    } else {
-      change.exceptions += times
-    }
+// Counts a page in or out of the tally of a parameter that differs on it.
+fn count(
+  edit changes: Map<Text, Tally>,
+  history: [Observation],
+  page: Page,
+  name: Str,
+  times: Int,
+) {
+  edit change = changes.get_or_insert(name, Tally {})
+  if page.conflict is none {
+    change.pages_by_document.get_or_insert(history[page.witnesses[0]].fingerprint, 0) += times
+  } else {
+    change.exceptions += times
   }
 }
 
-// Returns how each rule that the trial adds or touches would stand after it.
+// A page that becomes an exception changes the tallies of all its differences. They may be many, so
+// a trial leaves them until here.
+fn Pages.all_changes(self, trial: Trial) -> Map<Text, Tally> {
+  var changes = copy trial.changes
+  for identity, page in trial.merged {
+    joined = @pages.get(identity) else continue
+    if page.conflict is none or joined.conflict is not none { continue }
+    for name, _ in joined.differences {
+      if page.differences.has(name) { continue }
+      count(edit changes, @history, joined, name, -1)
+      count(edit changes, @history, page, name, 1)
+    }
+  }
+
+  changes
+}
+
+// Returns how one of the parameters that were tried would stand.
+pub fn Trial.standing(self, name: Str) -> Standing { Tally {}.after(@changes[name]) }
+
+// Returns how each rule that the trial adds or changes would stand after it.
 pub fn Pages.standings(self, trial: Trial) -> Map<Text, Standing> {
   var standings = Map<Text, Standing>()
-  for name, change in trial.changes {
+  for name, change in @all_changes(trial) {
     standings[name] = if @tallies.get(name) is some(tally) {
       tally.after(change)
     } else {
@@ -115,9 +166,16 @@ fn Tally.after(self, change: Tally) -> Standing {
 
 // The trial has to be of the pages as they are now.
 pub fn Pages.adopt(edit self, take trial: Trial) {
-  for identity in trial.replaced { @pages.swap_remove(identity) }
+  changes = @all_changes(trial)
+  for identity in trial.replaced {
+    var joined = @pages.swap_remove(identity) else panic("the trial is of these pages")
+    edit page = trial.merged.get(identity) else continue
+    for name, pair in page.differences { joined.differences.set(name, pair) }
+    page.differences = joined.differences
+  }
+
   for (identity, page) in trial.merged.into_list() { @pages[identity] = page }
-  for name, change in trial.changes {
+  for name, change in changes {
     @ignored.add(name)
     edit tally = @tallies.get_or_insert(name, Tally {})
     tally.exceptions += change.exceptions
@@ -133,7 +191,7 @@ pub fn Pages.adopt(edit self, take trial: Trial) {
 pub fn Pages.soft_rules(self) -> Map<Text, SoftRule> {
   var rules = Map.of(@tallies.keys().sorted(), name => (name, SoftRule {}))
   for identity, page in @pages {
-    for (name, pair) in page.differences {
+    for name, pair in page.differences {
       edit rule = rules[name]
       if page.conflict is none { rule.pairs.push(pair) } else { rule.exceptions.add(identity) }
     }

@@ -59,3 +59,12 @@ test "the firm rules shape the pages" {
   expect standings_after(rows, ["s"]) == "s 0 to 0"
   expect standings_after(rows, ["s"], firm: ["f"]) == "s 1 to 1"
 }
+
+test "a page with more differences than witnesses keeps them all, as it's spoiled or moved" {
+  stamps = List.filled_by(3 * max_witnesses, n => "{n}")
+  rows = ["?k=1,tea", "?k=1&late,milk", "?k=2&0,tea"] + stamps.map(stamp => "?k=1&{stamp},tea")
+  expect standings_after(rows, stamps + ["k"])
+    == (stamps + ["k"]).map(name => "{name} 1 to 0").sorted().join(", ")
+  expect standings_after(rows, stamps + ["late"])
+    == (stamps + ["late"]).map(name => "{name} 0 to 1").sorted().join(", ")
+}

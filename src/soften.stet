@@ -4,7 +4,7 @@ import ./bundles { Bundle, find_bundles }
 import ./evidence { Threshold }
 import ./learn { Findings, members_by_site }
 import ./narrowing { Narrowing }
-import ./pages { Pages }
+import ./pages { Pages, Trial }
 import ./rules { RequiredPairs, SoftRules }
 
 // The search of one site. No refusal is final, since ignoring more may add pairs or join
@@ -49,13 +49,19 @@ pub fn soften(take findings: Findings, pairs_per_exception: RequiredPairs) -> Fi
   }
 }
 
+// The bundle itself comes first, since it may touch thousands of other rules.
+fn Search.qualifies(self, bundle: Bundle, trial: Trial) -> Bool {
+  bundle.names.all(name => @threshold.is_met_by(trial.standing(name)))
+    and @pages.standings(trial).all((_, standing) => @threshold.is_met_by(standing))
+}
+
 // Tries each open bundle on top of the rules so far. Returns whether it adopted any.
 fn Search.adopt_singly(edit self) -> Bool {
   var qualified = List<(Bundle, Int)>()
   for bundle in @open {
-    standings = @pages.standings(@pages.trial(bundle.names, bundle.holders))
-    if standings.all((_, standing) => @threshold.is_met_by(standing)) {
-      qualified.push((bundle, standings[bundle.names[0]].pairs))
+    trial = @pages.trial(bundle.names, bundle.holders)
+    if @qualifies(bundle, trial) {
+      qualified.push((bundle, trial.standing(bundle.names[0]).pairs))
     }
   }
 
@@ -63,9 +69,7 @@ fn Search.adopt_singly(edit self) -> Bool {
   qualified.sort_by(((bundle, pairs)) => (-pairs, bundle.names[0][..]))
   for (bundle, _) in qualified {
     trial = @pages.trial(bundle.names, bundle.holders)
-    if @pages.standings(trial).all((_, standing) => @threshold.is_met_by(standing)) {
-      @pages.adopt(trial)
-    }
+    if @qualifies(bundle, trial) { @pages.adopt(trial) }
   }
 
   adopted_any = not qualified.is_empty()
