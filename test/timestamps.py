@@ -98,3 +98,9 @@ def plainly(articles):
 # The first articles were also fetched plainly, so each timestamp has its pairs only on top of the last.
 report = learn(plainly(4) + feed(4, 1))
 assert ruled(report["rules"]) == stamps
+
+# The same beside a front page that every visit shares. If that changes, the rules are soft.
+for newest, editions, kind in [(4, 1, "rules"), (8, 1, "rules"), (8, len(stamps), "soft_rules")]:
+    rows = plainly(newest) + feed(newest, 2) + [("/", "/ 0" if editions == 1 else "front")] + page("/", editions)
+    report = learn(rows, "--pairs-per-exception", "5")
+    assert ruled(report[kind]) == stamps, (newest, editions)
