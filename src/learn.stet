@@ -2,7 +2,7 @@
 part rivals
 
 import ./address { Observation }
-import ./evidence { holders_by_name }
+import ./evidence { holders_by_name, names_on }
 import ./merging { Merging }
 import ./narrowing { widest_supported }
 import ./rules { Pair, Proposal, RequiredPairs, Rules }
@@ -96,23 +96,24 @@ fn Search.new(history: [Observation], members: [Size], required: RequiredPairs) 
   Search { history, members, required, holders, merging, verdicts }
 }
 
+// There may be a round for each parameter, so it only tries again those that the last one touched.
 fn Search.adopt_all(edit self) {
-  while @adopt_singly() or @adopt_together() {}
+  var names = @open_names()
+  while @adopt_singly(names) or @adopt_together() {
+    touched = names_on(@history, @members, @merging.take_changed())
+    names = touched.keys().filter(name => @is_open(name)).sorted()
+  }
 }
 
-fn Search.open_names(self) -> List<Text> {
-  @verdicts.filter_map((name, verdict) => if verdict is :rejected(:too_few_pairs(_)) {
-    name
-  } else {
-    none
-  })
-}
+fn Search.is_open(self, name: Str) -> Bool { @verdicts[name] is :rejected(:too_few_pairs(_)) }
 
-// Tries each open parameter on top of the rules so far, which the first time means alone. Returns
+fn Search.open_names(self) -> List<Text> { @verdicts.keys().filter(name => @is_open(name)) }
+
+// Tries these open parameters on top of the rules so far, which the first time means alone. Returns
 // whether it adopted any.
-fn Search.adopt_singly(edit self) -> Bool {
+fn Search.adopt_singly(edit self, names: [Text]) -> Bool {
   var supported = List<(Text, List<Pair>)>()
-  for name in @open_names() {
+  for name in names {
     match @merging.trial(name, @holders[name]) {
       :conflict(pair) => @verdicts[name] = :rejected(:conflict(pair))
       :safe(pairs) if pairs.size < @required or @held_back.has(name) =>

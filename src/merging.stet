@@ -9,6 +9,7 @@ pub type Merging {
   history: [Observation],
   pub readonly ignored: Set<Text>,
   groups: Map<Identity, Set<Size>>,
+  changed: Set<Text> = Set(),
 }
 
 pub type Trial = conflict(Pair) | safe(List<Pair>)
@@ -43,10 +44,21 @@ pub fn Merging.ignore(edit self, name: Str, holders: [Size]) -> Pair? {
   }
 
   for at in holders { @groups.swap_remove(@identity(at)) }
-  for identity, arrivals in moved { @groups.get_or_insert(identity, Set()).extend(arrivals) }
+  for identity, arrivals in moved {
+    edit group = @groups.get_or_insert(identity, Set())
+
+    // A trial sees only two of a group, unless it moves the group.
+    if group.size < 2 or not identity.parameters.is_empty() { @changed.add(identity.base) }
+    group.extend(arrivals)
+  }
+
   @ignored.add(name)
   none
 }
+
+// Returns the bases on which what was ignored since the last call could make a trial go
+// differently.
+pub fn Merging.take_changed(edit self) -> Set<Text> { replace(edit @changed, Set()) }
 
 // Stops ignoring this parameter, which can't make a conflict.
 pub fn Merging.heed(edit self, name: Str, holders: [Size]) {

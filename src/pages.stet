@@ -13,6 +13,7 @@ pub type Pages {
   pub readonly ignored: Set<Text>,  // the parameters with a rule of either kind
   pages: Map<Identity, Page>,
   tallies: Map<Text, Tally>,  // one for each soft rule
+  changed: Set<Text> = Set(),
 }
 
 type Page {
@@ -167,6 +168,15 @@ fn Tally.after(self, change: Tally) -> Standing {
 // The trial has to be of the pages as they are now.
 pub fn Pages.adopt(edit self, take trial: Trial) {
   changes = @all_changes(trial)
+  for identity, page in trial.merged {
+    // A page that no trial can move looks the same to a new parameter, until it gains a conflict.
+    looks_the_same = identity.parameters.is_empty()
+      and @pages.get(identity) is some(joined)
+      and joined.witnesses.size >= 2
+      and (joined.conflict is none) == (page.conflict is none)
+    if not looks_the_same { @changed.add(identity.base) }
+  }
+
   for identity in trial.replaced {
     var joined = @pages.swap_remove(identity) else panic("the trial is of these pages")
     edit page = trial.merged.get(identity) else continue
@@ -186,6 +196,10 @@ pub fn Pages.adopt(edit self, take trial: Trial) {
     }
   }
 }
+
+// Returns the bases on which what was adopted since the last call could change how a parameter with
+// no rule would stand.
+pub fn Pages.take_changed(edit self) -> Set<Text> { replace(edit @changed, Set()) }
 
 // Returns the soft rules, sorted by parameter.
 pub fn Pages.soft_rules(self) -> Map<Text, SoftRule> {

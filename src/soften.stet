@@ -1,7 +1,7 @@
 // Searches each site's history for soft rules, once its firm rules are settled.
 import ./address { Observation }
 import ./bundles { Bundle, find_bundles }
-import ./evidence { Threshold }
+import ./evidence { Threshold, names_on }
 import ./learn { Findings, members_by_site }
 import ./narrowing { Narrowing }
 import ./pages { Pages, Trial }
@@ -16,6 +16,7 @@ type Search {
   threshold: Threshold,
   open: List<Bundle>,  // those with no rules yet, the best supported first
   pages: Pages,
+  lacking: Set<Text> = Set(),  // those that fell short, on pages that haven't changed since
 }
 
 pub fn soften(take findings: Findings, pairs_per_exception: RequiredPairs) -> Findings {
@@ -49,18 +50,27 @@ pub fn soften(take findings: Findings, pairs_per_exception: RequiredPairs) -> Fi
   }
 }
 
+fn Search.falls_short(self, bundle: Bundle, trial: Trial) -> Bool {
+  bundle.names.any(name => not @threshold.is_met_by(trial.standing(name)))
+}
+
 // The bundle itself comes first, since it may touch thousands of other rules.
 fn Search.qualifies(self, bundle: Bundle, trial: Trial) -> Bool {
-  bundle.names.all(name => @threshold.is_met_by(trial.standing(name)))
+  not @falls_short(bundle, trial)
     and @pages.standings(trial).all((_, standing) => @threshold.is_met_by(standing))
 }
 
 // Tries each open bundle on top of the rules so far. Returns whether it adopted any.
 fn Search.adopt_singly(edit self) -> Bool {
+  for name in names_on(@history, @members, @pages.take_changed()) { @lacking.swap_remove(name) }
+
   var qualified = List<(Bundle, Int)>()
   for bundle in @open {
+    if bundle.names.all(name => @lacking.has(name)) { continue }
     trial = @pages.trial(bundle.names, bundle.holders)
-    if @qualifies(bundle, trial) {
+    if @falls_short(bundle, trial) {
+      @lacking.extend(bundle.names)
+    } else if @qualifies(bundle, trial) {
       qualified.push((bundle, trial.standing(bundle.names[0]).pairs))
     }
   }
