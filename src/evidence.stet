@@ -55,20 +55,6 @@ pub fn holders_by_name(history: [Observation], members: [Size]) -> Map<Text, Lis
   holders
 }
 
-// Returns the parameters that the members have on these bases. They have to be sorted by address.
-pub fn names_on(history: [Observation], members: [Size], bases: Set<Text>) -> Set<Text> {
-  var names = Set<Text>()
-  for base in bases {
-    start = "{base}?"
-    for at in members[members.partition_point(each => history[each].address.text < start)..] {
-      if not history[at].address.text.starts_with(start) { break }
-      for parameter in history[at].address.parts.parameters { names.add(parameter.name) }
-    }
-  }
-
-  names
-}
-
 // Returns each wanted parameter that differs among these observations, with two that show it.
 pub fn find_differences(
   history: [Observation],

@@ -27,9 +27,3 @@ test "an address that repeats a parameter holds it once" {
   holders = holders_by_name(history, [0, 1])
   expect holders["x"] == [0] and holders["y"] == [0, 1]
 }
-
-test "the names on a base are those of its own addresses, and of no longer one" {
-  tails = ["", "#?f", "/b?g", "?x#top", "?y&z", "b?h"]
-  history = history_of(tails.map(tail => "http://a/a{tail},f"))
-  expect names_on(history, positions(history), Set.of(["http://a/a"])).keys() == ["x", "y", "z"]
-}

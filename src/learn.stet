@@ -2,7 +2,7 @@
 part rivals
 
 import ./address { Observation }
-import ./evidence { holders_by_name, names_on }
+import ./evidence { holders_by_name }
 import ./merging { Merging }
 import ./narrowing { widest_supported }
 import ./rules { Pair, Proposal, RequiredPairs, Rules }
@@ -100,7 +100,7 @@ fn Search.new(history: [Observation], members: [Size], required: RequiredPairs) 
 fn Search.adopt_all(edit self) {
   var names = @open_names()
   while @adopt_singly(names) or @adopt_together() {
-    touched = names_on(@history, @members, @merging.take_changed())
+    touched = @merging.take_changed().names(@history, @members)
     names = touched.keys().filter(name => @is_open(name)).sorted()
   }
 }

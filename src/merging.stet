@@ -1,6 +1,7 @@
 // One site's observations, grouped by the parameters that are ignored so far. Trying one more looks
 // only at the addresses that have it, so a site may have any number of rare parameters.
 import ./address { Identity, Observation }
+import ./changed { Changed }
 import ./evidence { find_conflict, find_pair, one_per_document }
 import ./rules { Pair }
 
@@ -9,7 +10,7 @@ pub type Merging {
   history: [Observation],
   pub readonly ignored: Set<Text>,
   groups: Map<Identity, Set<Size>>,
-  changed: Set<Text> = Set(),
+  changed: Changed = Changed.new(),
 }
 
 pub type Trial = conflict(Pair) | safe(List<Pair>)
@@ -48,7 +49,7 @@ pub fn Merging.ignore(edit self, name: Str, holders: [Size]) -> Pair? {
     edit group = @groups.get_or_insert(identity, Set())
 
     // A trial sees only two of a group, unless it moves the group.
-    if group.size < 2 or not identity.parameters.is_empty() { @changed.add(identity.base) }
+    if group.size < 2 or not identity.parameters.is_empty() { @changed.add(identity) }
     group.extend(arrivals)
   }
 
@@ -56,9 +57,8 @@ pub fn Merging.ignore(edit self, name: Str, holders: [Size]) -> Pair? {
   none
 }
 
-// Returns the bases on which what was ignored since the last call could make a trial go
-// differently.
-pub fn Merging.take_changed(edit self) -> Set<Text> { replace(edit @changed, Set()) }
+// Returns where a trial may go differently than it did before the last call.
+pub fn Merging.take_changed(edit self) -> Changed { replace(edit @changed, Changed.new()) }
 
 // Stops ignoring this parameter, which can't make a conflict.
 pub fn Merging.heed(edit self, name: Str, holders: [Size]) {

@@ -1,6 +1,7 @@
 // One site's observations, grouped into pages by its firm rules and its soft rules so far. Trying
 // more looks only at the addresses that have them, and at a few of each page that those would join.
 import ./address { Identity, Observation }
+import ./changed { Changed }
 import ./evidence { Standing, find_conflict, find_differences, one_per_document }
 import ./rules { Pair, SoftRule }
 
@@ -13,7 +14,7 @@ pub type Pages {
   pub readonly ignored: Set<Text>,  // the parameters with a rule of either kind
   pages: Map<Identity, Page>,
   tallies: Map<Text, Tally>,  // one for each soft rule
-  changed: Set<Text> = Set(),
+  changed: Changed = Changed.new(),
 }
 
 type Page {
@@ -174,7 +175,7 @@ pub fn Pages.adopt(edit self, take trial: Trial) {
       and @pages.get(identity) is some(joined)
       and joined.witnesses.size >= 2
       and (joined.conflict is none) == (page.conflict is none)
-    if not looks_the_same { @changed.add(identity.base) }
+    if not looks_the_same { @changed.add(identity) }
   }
 
   for identity in trial.replaced {
@@ -197,9 +198,8 @@ pub fn Pages.adopt(edit self, take trial: Trial) {
   }
 }
 
-// Returns the bases on which what was adopted since the last call could change how a parameter with
-// no rule would stand.
-pub fn Pages.take_changed(edit self) -> Set<Text> { replace(edit @changed, Set()) }
+// Returns where a parameter with no rule may stand differently than it did before the last call.
+pub fn Pages.take_changed(edit self) -> Changed { replace(edit @changed, Changed.new()) }
 
 // Returns the soft rules, sorted by parameter.
 pub fn Pages.soft_rules(self) -> Map<Text, SoftRule> {

@@ -1,7 +1,7 @@
 // Searches each site's history for soft rules, once its firm rules are settled.
 import ./address { Observation }
 import ./bundles { Bundle, find_bundles }
-import ./evidence { Threshold, names_on }
+import ./evidence { Threshold }
 import ./learn { Findings, members_by_site }
 import ./narrowing { Narrowing }
 import ./pages { Pages, Trial }
@@ -62,7 +62,7 @@ fn Search.qualifies(self, bundle: Bundle, trial: Trial) -> Bool {
 
 // Tries each open bundle on top of the rules so far. Returns whether it adopted any.
 fn Search.adopt_singly(edit self) -> Bool {
-  for name in names_on(@history, @members, @pages.take_changed()) { @lacking.swap_remove(name) }
+  for name in @pages.take_changed().names(@history, @members) { @lacking.swap_remove(name) }
 
   var qualified = List<(Bundle, Int)>()
   for bundle in @open {
