@@ -20,7 +20,7 @@ blog.example ignores `utm_source` and `utm_medium`, which only ever change toget
   a site its rules. N is at least 1, and 5 is a good start.
 - **`--skip-collected`** also leaves out the documents that the history already has.
 - **`--ignore-fragments`** [sets fragments aside](#fragments), so that `/jam#comments` and `/jam` are
-  duplicates.
+  duplicates. It leaves an app's routes, such as `#/jam`, in place.
 - **The report** is JSON. `rules` has each rule's count of pairs, and N of them as its `evidence`.
   `rejected` has each parameter in the history with no rule, and a `conflict` or `too_few_pairs`.
   `together_with` names the other parameters in which the pairs differ, so it's empty only where they
@@ -34,8 +34,12 @@ The time for a past address grows with the square of its number of different par
 2,000 took 0.3 seconds, and one with 16,000 took 21.
 
 With `--pairs-per-exception`, a million past addresses took 30 to 90 seconds, and up to 0.6 GB more.
-Refused parameters are tried again after each round of new soft rules. So a contrived chain of 200, each
-with pairs only on top of the last, took nearly three minutes beside a refused `id` in every address.
+Refused parameters are tried again after each round of new soft rules on their pages. So a contrived chain
+of 200, each with pairs only on top of the last, took nearly three minutes beside a refused `id` in every
+address.
+
+A year of hourly visits with bare timestamps, as in `/a7?1700007200`, has 8,760 parameter names. With
+either kind of rule, such histories of up to 135,000 rows took 1 to 7 seconds.
 
 With `--ignore-fragments`, a million past addresses and a list of 1,250,000 took about 50 seconds, which
 is up to 5 more than without it.
@@ -50,14 +54,10 @@ the rules would merge, and one is enough to reject a *firm* rule, the only kind 
 
 Each parameter is tried alone, then on top of the rules so far, and then together with the others that
 lack pairs. The rules are only as good as the history, so `rules` and `removed` are worth a look.
-- If the history shows `page=1` to be the same as no `page`, and never shows `page=2`, then `page` looks
-  ignored.
-- Error pages aren't recognized, and each counts as a document. A site with as many different error
-  pages as the required pairs can still mislead: if each came under several article numbers, `id` looks
-  ignored.
-- Where either of two parameters could have a firm rule but not both, their pairs are compared on top of
-  the site's other firm rules. More pairs wins, and then the first by name. Where a group or more than two
-  compete, the choice is a guess. A wrong winner loses documents.
+
+Where either of two parameters could have a firm rule but not both, their pairs are compared on top of the
+site's other firm rules. More pairs wins, and then the first by name. Where a group or more than two
+compete, the choice is a guess.
 
 ## Soft rules
 Front pages change, articles get corrected and fetches fail. With `--pairs-per-exception N`, the firm
@@ -73,10 +73,6 @@ exception against it.
 Only firm rules apply to the addresses that an exception *covers*, even ones that the history never saw. It
 covers its page under every spelling of the site, and with any fragment or none. But an exception that's
 on a [route](#fragments) covers only that route.
-
-**Soft rules can lose documents.** A parameter that really matters on only a few pages, such as `page`,
-can get one. That loses documents on pages where the history shows no conflict. An added parameter with no
-rule makes another page, so an exception on `/read?id=1` doesn't cover `/read?id=1&ref=x`.
 
 The report gains `pairs_per_exception`, `soft_rules`, each with its number of `exceptions`, and
 `exceptions`, each with its `site`, the `parameters` that it counts against and a conflict as `evidence`.
@@ -104,9 +100,22 @@ history never saw:
 - Where the conflict remains under firm rules alone, as with `/app#tea` and `/app#jam`, all anchors stay
   apart. The report doesn't list those pages.
 
-**The option can lose documents,** where an anchor picks the document and the history shows no conflict
-under firm rules alone. A conflict between `/app?s=1#tea` and `/app?s=2#jam` isn't enough, unless `s` has
-a firm rule: `/app?s=3#tea` and `/app?s=3#jam` are still taken for duplicates.
+## How a document can still be lost
+- **A rule reaches values and paths that its evidence never showed.** If the history shows `page=1` to be
+  the same as no `page`, and never shows `page=2`, then `page` looks ignored. So does a parameter whose
+  values were only repeated or reordered, as in `?id=7` and `?id=7&id=7`.
+- **Error pages aren't recognized,** and each counts as a document. If as many as the required pairs each
+  came under several article numbers, `id` looks ignored. `--skip-collected` takes them for collected.
+- **The wrong parameter can win,** by its pairs, by its name, or by the guess among a group or more than two.
+- **A soft rule applies wherever no exception covers the address.** A parameter that really matters on only
+  a few pages, such as `page`, can get one. An added parameter with no rule makes another page, so an
+  exception on `/read?id=1` doesn't cover `/read?id=1&ref=x`, or even `/read?id=1&`.
+- **An anchor may pick the document,** as in `/app#tea`. `--ignore-fragments` sets it aside unless that page
+  has a conflict under firm rules alone. One between `/app?s=1#tea` and `/app?s=2#jam` isn't enough, unless
+  `s` has a firm rule.
+- **An ignored value hides all that follows it, up to the next `&` or `#`.** That may be a parameter, as in
+  `?s=1;id=2`, or a second address on the same line of the list.
+- **A stray quote in the history can join several rows into one,** and so hide a conflict.
 
 ## What's proved
 Two addresses *merge* when the rules and your options make them duplicates. That doesn't prove that they
@@ -151,13 +160,14 @@ that breaks these gets past the checks.
   and each parameter's bounds, name and value are what the text says, as src/syntax.stet defines them.
 
 ## What's only tested
-The generated histories and lists have escapes, ports, fragments, empty pieces, reordered parameters,
-error pages and changed pages.
+The generated histories and lists have escapes, ports, respelled sites, anchors, routes, empty pieces,
+reordered parameters, error pages and changed pages.
 - That the search finds rules. Against a slow model, it leaves out no parameter that could be added by
   itself, and gives true reasons for its rejections. Where there are conflicts, it may miss a group.
 - That the search finds soft rules. It leaves out no parameter that could be added by itself, and finds
   tags that always change together. It may miss another group.
 - Which of two parameters wins, where they aren't safe together or don't qualify together.
+- That a year of bare timestamps takes under 20 seconds, on feeds and pages of many shapes.
 - The report as it's saved. Its evidence, counts, exceptions, `together_with` and removals are compared
   with generated histories, and the printed list with what its rules give.
 - That `--ignore-fragments` leaves the report's rules, rejections and exceptions as they are.

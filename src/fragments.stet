@@ -1,6 +1,5 @@
-// Sets anchors aside, on request, and never routes. The rules were learned with fragments in place,
-// so that could merge observed addresses with different fingerprints, such as /app#tea and
-// /app#jam.
+// Sets anchors aside on request, but never routes. The rules were learned with anchors in place, so
+// that could merge observed addresses with different fingerprints, such as /app#tea and /app#jam.
 part of rules
 
 // The pages that have a conflict once anchors are set aside.

@@ -38,6 +38,10 @@ def page(path, editions):
     return [(f"{path}?{stamp}", f"{path} {n * editions // len(stamps)}") for n, stamp in enumerate(stamps)]
 
 
+def plainly(articles):
+    return [(f"/a{number}", f"doc{number}") for number in range(articles)]
+
+
 def ruled(rules):
     return [rule["parameter"] for rule in rules]
 
@@ -89,11 +93,6 @@ for steady, has_session in itertools.product([8, 10], [False, True]):
     report = learn(rows, "--pairs-per-exception", "5")
     affordable = stamps if steady == 10 else stamps[: len(stamps) // 2]
     assert ruled(report["soft_rules"]) == affordable + ["s"] * has_session, (steady, has_session)
-
-
-def plainly(articles):
-    return [(f"/a{number}", f"doc{number}") for number in range(articles)]
-
 
 # The first articles were also fetched plainly, so each timestamp has its pairs only on top of the last.
 report = learn(plainly(4) + feed(4, 1))
