@@ -41,9 +41,7 @@ pub proof fn no_soft_rule_gets_past_an_exception(
       == firm_identity(rules.by_site, b).without_anchor()
   }
 
-  spec page = page_of(rules.by_site, rules.soft, a)
   if rules.ignores_fragments() {
-    prove covers(exception, page.without_anchor())
     fragments_count_only_in_conflicts(rules, a, b)
   } else {
     soft_rules_stop_at_exceptions(rules, a, b)

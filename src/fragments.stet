@@ -57,28 +57,21 @@ pub proof fn observed_documents_stay_apart(rules: Rules, a: Observation, b: Obse
 
   if rules.ignores_fragments() {
     spec page = page_of(rules.by_site, rules.soft, a.address).without_anchor()
-    spec firm_page = firm_identity(rules.by_site, a.address).without_anchor()
     prove if page == page_of(rules.by_site, rules.soft, b.address).without_anchor() {
       has_fragment_conflict(rules.by_site, rules.soft, rules.history, page)
     }
 
     identity_stays_on_the_page(rules.by_site, no_soft_rules, a.address)
     identity_stays_on_the_page(rules.by_site, no_soft_rules, b.address)
-    prove if firm_page == firm_identity(rules.by_site, b.address).without_anchor() {
-      has_fragment_conflict(rules.by_site, no_soft_rules, rules.history, firm_page)
-    }
 
     prove identity_under(rules.by_site, rules.soft, a.address)
       != identity_under(rules.by_site, rules.soft, b.address)
     fragments_count_only_in_conflicts(rules, a.address, b.address)
   } else {
-    spec page = page_of(rules.by_site, rules.soft, a.address)
     identity_stays_on_the_page(rules.by_site, rules.soft, a.address)
     identity_stays_on_the_page(rules.by_site, rules.soft, b.address)
     prove identity_under(rules.by_site, rules.soft, a.address)
       != identity_under(rules.by_site, rules.soft, b.address)
-    covers_are_found(rules, page)
-    soft_rules_stop_at_exceptions(rules, a.address, b.address)
   }
 }
 

@@ -114,12 +114,9 @@ pub proof fn soft_rules_stop_at_exceptions(rules: Rules, a: Address, b: Address)
       page == page_of(rules.by_site, rules.soft, b)
     }
 
-  spec other = page_of(rules.by_site, rules.soft, b)
   covers_are_found(rules, page)
   identity_stays_on_the_page(rules.by_site, rules.soft, a)
   identity_stays_on_the_page(rules.by_site, rules.soft, b)
-  prove if rules.identity(a) == rules.identity(b) { page == other }
-  prove if firm_identity(rules.by_site, a) == firm_identity(rules.by_site, b) { page == other }
 }
 
 // Soft rules never part two addresses that the firm ones merge.

@@ -171,11 +171,6 @@ pub proof fn site_ends_at_the_path(scheme: [u8], authority: [u8], rest: [u8]) {
 pub proof fn path_follows_the_site(scheme: [u8], authority: [u8], path: [u8]) {
   require not scheme.has(':'), not authority.has('/'), path.size == 0 or path[0] == '/'
   claim path_in(scheme + "://" + authority + path) == path
-
-  prove scheme + "://" + authority + path == scheme + [':'] + ("//" + authority + path)
-
-  cut_passes_over(scheme, ':', [':'] + ("//" + authority + path))
-  cut_passes_over(authority, '/', path)
 }
 
 pub spec fn is_start_of_address(scheme: [u8], authority: [u8], rest: [u8]) -> Bool {
@@ -191,7 +186,6 @@ proof fn finds_scheme_and_authority(address: [u8], scheme: [u8], authority: [u8]
 
   spec path = rest.cut('#').0.cut('?').0
   prove base_in(address) == scheme + [':'] + ("//" + authority + path)
-  prove address == scheme + [':'] + ("//" + authority + rest)
   cut_passes_over(authority, '/', path)
 }
 
