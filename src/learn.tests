@@ -99,6 +99,12 @@ test "rivals are compared on top of a group, and of a rule that came after both"
     == "s ignored on 3, t ignored on 3, u ignored on 5, id conflicts"
 }
 
+test "a rival with no pair alone wins a tie by its name" {
+  tails = ["a?b&x=1", "c?a&x=1", "c?b&x=1", "d?a", "d", "e?x=1", "e"]
+  expect verdicts(tails.map(tail => "{tail},denied") + ["a,revised"])
+    == "a ignored on 1, b ignored on 1, x conflicts"
+}
+
 test "rules that rest on the loser go with it, and those that rest on the winner come" {
   rows = differing(1, "id")
     + differing(1, "id+x")

@@ -144,7 +144,7 @@ test "the rules are safe and supported, and none could be added" (
   }
 }
 
-test "the best supported parameter that's safe alone is ignored, whatever it clashes with" (
+test "the best supported parameter that's safe alone is ignored, unless a rival beats it" (
   corpus: Corpus,
 ) {
   findings = learn_from(corpus.visits(), 1)
@@ -152,7 +152,15 @@ test "the best supported parameter that's safe alone is ignored, whatever it cla
     visits = corpus.visits().filter(visit => visit.link.site == site)
     usable = Name.all.filter(name => is_safe(visits, [name]) and support(visits, [name], name) > 0)
     if usable.min_by(name => (-support(visits, [name], name), name.key)) is some(best) {
-      expect ignored_on(findings, site).has(best)
+      ignored = ignored_on(findings, site)
+      if ignored.has(best) { continue }
+
+      // A rival's pairs count on top of the site's other rules.
+      expect not is_safe(visits, ignored + [best])
+      expect ignored.any(
+        rival => (-support(visits, ignored, rival), rival.key)
+          < (-support(visits, [best], best), best.key)
+      )
     }
   }
 }
