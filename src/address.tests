@@ -1,29 +1,28 @@
 import sim
 import tasks
+import ./samples { address_of }
 import ./url_parser { Answer }
 
-fn split(text: Str) -> Address { split_all([text])[0] }
-
 fn names(text: Str) -> List<Text> {
-  split(text).parts.parameters.map(parameter => parameter.name)
+  address_of(text).parts.parameters.map(parameter => parameter.name)
 }
 
 fn values(text: Str, name: Str) -> List<Text> {
-  split(text).values_of(name).map(value => value.utf8_lossy())
+  address_of(text).values_of(name).map(value => value.utf8_lossy())
 }
 
 test "an address is split into its site, base, parameters and fragment" {
-  expect split("HTTPS://ann@News.Example:8443/A?id=7#top?x=1").parts == Parts {
+  expect address_of("HTTPS://ann@News.Example:8443/A?id=7#top?x=1").parts == Parts {
     site: "https://news.example:8443",
     base: "HTTPS://ann@News.Example:8443/A",
     parameters: [Parameter { text: "id=7", name: "id", value: ['7'] }],
     fragment: "#top?x=1",
   }
 
-  expect split("http://[::1]:80").parts.site == "http://[::1]:80"
+  expect address_of("http://[::1]:80").parts.site == "http://[::1]:80"
 }
 
-fn site(text: Str) -> Text { split(text).parts.site }
+fn site(text: Str) -> Text { address_of(text).parts.site }
 
 test site {
   "http://a:0080/x:1"          => "http://a:80"
@@ -56,7 +55,8 @@ test "escapes are decoded, and bytes that aren't UTF-8 stay apart" {
   expect names("http://a/?utm%5Fid&ids%5b%5d&é&%c3%a9&%FE&%FF&%25FF")
     == ["utm_id", "ids[]", "%C3%A9", "%C3%A9", "%FE", "%FF", "%25FF"]
   expect values("http://a/?q=a+b&q=a%20b&q=a%26b=c;d", "q") == ["a b", "a b", "a&b=c;d"]
-  expect split("http://a/?q=%FE").values_of("q") != split("http://a/?q=%FF").values_of("q")
+  expect address_of("http://a/?q=%FE").values_of("q")
+    != address_of("http://a/?q=%FF").values_of("q")
 }
 
 test "an invalid address is refused, with its position" {
@@ -91,7 +91,7 @@ table Piece | text: Str {
 
 test "any mix of delimiters and escapes is split with nothing lost" (pieces: List<Piece>) {
   text = "http://a/" + pieces.map(piece => piece.text).join("")
-  expect joined(split(text).parts) == text
+  expect joined(address_of(text).parts) == text
 }
 
 table HostPiece | text: Str {
@@ -131,7 +131,7 @@ test "parts that lose a parameter are never used" {
   parts = Parts { site: "http://a", base: "http://a/", parameters: [], fragment: "" }
   UrlParser.split.answer_next([Answer.parts(parts)])
   sim.allow_panics(1)
-  expect tasks.isolated(() => split("http://a/?blank=").text) fails _
+  expect tasks.isolated(() => address_of("http://a/?blank=").text) fails _
 }
 
 fn parameter(text: Str, name: Str, value: Str) -> Parameter {
@@ -150,7 +150,7 @@ test "parts that join up but aren't what the text says are never used" {
   text = "http://a/?id=1&s=%32#f"
   id = parameter("id=1", "id", "1")
   session = parameter("s=%32", "s", "2")
-  expect split(text).parts == with_parameters([id, session])
+  expect address_of(text).parts == with_parameters([id, session])
 
   wrong = each(
     Parts { ..with_parameters([id, session]), site: "http://b" },
@@ -164,5 +164,5 @@ test "parts that join up but aren't what the text says are never used" {
   expect joined(wrong) == text
   UrlParser.split.answer_next([Answer.parts(wrong)])
   sim.allow_panics(1)
-  expect tasks.isolated(() => split(text).text) fails _
+  expect tasks.isolated(() => address_of(text).text) fails _
 }

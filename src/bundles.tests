@@ -1,10 +1,10 @@
 import ./corpus { Crawl, Name, csv_rows }
 import ./model { Required, is_pair, support }
-import ./samples { history_of }
+import ./samples { history_of, positions }
 
 fn bundled(rows: [Text], required: RequiredPairs = 1) -> List<List<Text>> {
-  members = List<Size>.filled_by(rows.size, at => at)
-  find_bundles(history_of(rows), members, Set(), required).map(bundle => bundle.names)
+  history = history_of(rows)
+  find_bundles(history, positions(history), Set(), required).map(bundle => bundle.names)
 }
 
 test "parameters are in one bundle only if they change at the very same times" {

@@ -1,8 +1,6 @@
-import ./samples { history_of }
+import ./samples { history_of, positions }
 
 type Small = Int where 0 <= it <= 2
-
-fn positions(history: [Observation]) -> List<Size> { List.filled_by(history.size, at => at) }
 
 test "a conflict is found exactly when there is one" (rows: List<(Small, Small)>) {
   history = history_of(rows.map(((page, document)) => "http://a/{page},{document}"))

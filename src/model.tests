@@ -4,7 +4,7 @@ import ./address { split_all }
 import ./corpus { Corpus, Link, Name, Site, Visit, Wanted, csv_rows, parameter_named, site_named }
 import ./learn { Findings }
 import ./prune
-import ./samples { history_of }
+import ./samples { address_of, history_of }
 
 pub type Required = Int where 1 <= it <= 3
 
@@ -108,7 +108,7 @@ pub fn ignored_on(findings: Findings, site: Site) -> List<Name> {
 }
 
 test "an address is split into the parts that it was built from" (link: Link) {
-  address = split_all([link.text()])[0]
+  address = address_of(link.text())
   expect address.parts.site == link.site.key and address.parts.fragment == link.fragment.text
   expect address.parts.parameters.map(each => each.name)
     == link.query.map(each => copy each.name.key)

@@ -1,7 +1,7 @@
 import ./corpus { Crawl, Name, csv_rows }
 import ./learn { members_by_site }
 import ./model { Model, Required }
-import ./samples { history_of }
+import ./samples { history_of, positions }
 
 fn keys_of(names: [Name]) -> List<Text> { names.map(name => copy name.key).sorted() }
 
@@ -37,7 +37,6 @@ test "a group that falls short at its ends is narrowed down to the part that hol
   feed = List.filled_by(18, n => "http://a/{(n + 1) / 2}?{n / 2},{(n + 1) / 2}")
   extra = List.filled_by(each(0, 3), n => "http://a/extra?{n},extra")
   history = history_of(feed + extra)
-  members = List<Size>.filled_by(history.size, at => at)
-  left = widest_supported(history, members, Set(), List.filled_by(9, n => "{n}"), 2)
+  left = widest_supported(history, positions(history), Set(), List.filled_by(9, n => "{n}"), 2)
   expect left.map(((name, _)) => name).sorted() == List.filled_by(extra.size, n => "{n}")
 }

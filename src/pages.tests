@@ -1,11 +1,11 @@
 import ./evidence { holders_by_name }
-import ./samples { history_of }
+import ./samples { history_of, positions }
 
 // Ignores these parameters one at a time, and says how the rules that the last one touches stand.
 // Each row is what follows "http://a/".
 fn standings_after(rows: [Text], names: [Text], firm: [Text] = []) -> Text {
   history = history_of(rows.map(row => "http://a/{row}"))
-  members = List<Size>.filled_by(history.size, at => at)
+  members = positions(history)
   holders = holders_by_name(history, members)
   var pages = Pages.new(history, members, Set.of(firm)), standings = Map<Text, Standing>()
   for name in names {

@@ -8,3 +8,5 @@ pub fn address_of(text: Str) -> Address { split_all([text])[0] }
 pub fn history_of(rows: [Text]) -> List<Observation> {
   input.read_history("address,fingerprint\n{rows.join("\n")}")
 }
+
+pub fn positions(history: [Observation]) -> List<Size> { List.filled_by(history.size, at => at) }

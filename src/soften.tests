@@ -125,11 +125,11 @@ test "a group sheds a parameter that would make an earlier soft rule fall short"
 
 // The tests below compare the search with the slow model.
 
-pub fn soften_from(visits: [Visit], required: Required, per_exception: Required) -> Findings {
+fn soften_from(visits: [Visit], required: Required, per_exception: Required) -> Findings {
   soften(learn_from(visits, required), per_exception)
 }
 
-pub fn model_of(findings: Findings, visits: [Visit], site: Site) -> Model {
+fn model_of(findings: Findings, visits: [Visit], site: Site) -> Model {
   Model {
     visits: visits.filter(visit => visit.link.site == site),
     firm: ignored_on(findings, site),
