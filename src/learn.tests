@@ -1,6 +1,6 @@
 import random
 import ./model { Required }
-import ./samples { history_of }
+import ./samples { history_of, numbered, visited_twice }
 
 // Returns the verdicts on the parameters of http://a. Each row is what follows "http://a/".
 fn verdicts(rows: [Text], required: RequiredPairs = 1) -> Text {
@@ -78,24 +78,22 @@ test "of two that are unsafe together, the better supported wins, and then the f
   expect verdicts(rows + ["d?y=1,d", "d,d"]) == "y ignored on 2, x conflicts"
 }
 
-// Gives each of that many documents two addresses, which differ in all of these parameters.
-fn differing(count: Size, names: Str) -> List<Text> {
-  List.filled_by(2 * count, n => {
-    "{names}/{n / 2}?{names.split('+').map(name => "{name}={n % 2}").join("&")},{names} {n / 2}"
-  })
-}
-
 fn clash(one: Str, other: Str) -> List<Text> {
   ["?{one}=1&{other}=1,first", "?{one}=2&{other}=2,second"]
 }
 
 test "rivals are compared on top of a group, and of a rule that came after both" {
-  rows = differing(3, "id") + clash("id", "s") + differing(3, "m+n")
-  expect verdicts(rows + differing(4, "m+n+s"), required: 3)
+  rows = visited_twice(numbered("id", 3), "id=*")
+    + clash("id", "s")
+    + visited_twice(numbered("mn", 3), "m=*&n=*")
+  expect verdicts(rows + visited_twice(numbered("mns", 4), "m=*&n=*&s=*"), required: 3)
     == "m ignored on 7, n ignored on 7, s ignored on 4, id conflicts"
 
-  late = differing(3, "t") + differing(3, "t+u") + differing(2, "s+u")
-  expect verdicts(differing(4, "id") + differing(3, "s") + clash("id", "s") + late, required: 3)
+  early = visited_twice(numbered("id", 4), "id=*") + visited_twice(numbered("s", 3), "s=*")
+  late = visited_twice(numbered("t", 3), "t=*")
+    + visited_twice(numbered("tu", 3), "t=*&u=*")
+    + visited_twice(numbered("su", 2), "s=*&u=*")
+  expect verdicts(early + clash("id", "s") + late, required: 3)
     == "s ignored on 3, t ignored on 3, u ignored on 5, id conflicts"
 }
 
@@ -106,28 +104,35 @@ test "a rival with no pair alone wins a tie by its name" {
 }
 
 test "rules that rest on the loser go with it, and those that rest on the winner come" {
-  rows = differing(1, "id")
-    + differing(1, "id+x")
+  rows = visited_twice(["id"], "id=*")
+    + visited_twice(["idx"], "id=*&x=*")
     + clash("id", "s")
-    + differing(1, "u")
-    + differing(3, "s+u")
-    + differing(1, "s+y")
+    + visited_twice(["u"], "u=*")
+    + visited_twice(numbered("su", 3), "s=*&u=*")
+    + visited_twice(["sy"], "s=*&y=*")
   expect verdicts(rows)
     == "s ignored on 3, u ignored on 1, y ignored on 1, id conflicts, x has only 0"
 }
 
 test "one pair of rivals is compared on top of the winner of another" {
-  alone = ["a", "b", "c", "d"].flat_map(name => differing(1, name))
-  rows = alone + clash("a", "b") + clash("c", "d") + differing(1, "b+c") + differing(1, "a+d")
+  alone = ["a", "b", "c", "d"].flat_map(name => visited_twice([name], "{name}=*"))
+  rows = alone
+    + clash("a", "b")
+    + clash("c", "d")
+    + visited_twice(["bc"], "b=*&c=*")
+    + visited_twice(["ad"], "a=*&d=*")
   expect verdicts(rows) == "b ignored on 1, c ignored on 1, a conflicts, d conflicts"
 }
 
 test "where each rival would beat the other, the one that brings more rules wins" {
-  rows = differing(4, "a") + differing(3, "u") + differing(5, "b+u") + clash("a", "b")
+  rows = visited_twice(numbered("a", 4), "a=*")
+    + visited_twice(numbered("u", 3), "u=*")
+    + visited_twice(numbered("bu", 5), "b=*&u=*")
+    + clash("a", "b")
 
   // t has its pairs on top of b. With t, a has 6 to b's 5, and without it a has 4.
-  shared = ["0", "1", "2"].flat_map(n => ["shared{n}?b=1&t=1,b+u {n}", "shared{n}?b=2&t=2,b+u {n}"])
-  expect verdicts(rows + shared + differing(2, "a+t"), required: 3)
+  shared = ["0", "1", "2"].flat_map(n => ["shared{n}?b=1&t=1,bu{n}", "shared{n}?b=2&t=2,bu{n}"])
+  expect verdicts(rows + shared + visited_twice(numbered("at", 2), "a=*&t=*"), required: 3)
     == "b ignored on 5, t ignored on 3, u ignored on 3, a conflicts"
 }
 

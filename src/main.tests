@@ -3,6 +3,7 @@ import json
 import server/scenarios {
   CommandResult, check_all_or_nothing, read_file, run_command, start_command, write_file,
 }
+import ./samples { numbered, visited_twice }
 
 const example_history: [u8] = embed "../example/history.csv"
 const example_list: [u8] = embed "../example/list.txt"
@@ -169,19 +170,12 @@ test "of two that are unsafe together, the one with more documents wins" with sc
   })
 }
 
-fn two_visits(pages: [Text], name: Str) -> List<Text> {
-  pages.flat_map(page => ["{page}?{name}=1,{page}", "{page}?{name}=2,{page}"])
-}
-
-fn numbered(path: Str, count: Size) -> List<Text> { List.filled_by(count, n => "{path}{n}") }
-
 // `id` and `session` can't both be ignored. `id` has its pairs from error pages, and `session` has
 // its own only on top of the tag `u`.
 fn rivals(errors: Size, session: Str, documents: Size) -> List<Text> {
-  two_visits(numbered("tag", 3), "u")
-    + two_visits(numbered("gone", errors), "id")
-    + numbered("p", documents)
-      .flat_map(page => ["{page}?{session}=1&u=1,{page}", "{page}?{session}=2&u=2,{page}"])
+  visited_twice(numbered("tag", 3), "u=*")
+    + visited_twice(numbered("gone", errors), "id=*")
+    + visited_twice(numbered("p", documents), "{session}=*&u=*")
     + List.filled_by(documents, n => "read?id={n}&{session}={n},article{n}")
 }
 
@@ -203,7 +197,7 @@ test "the first by name wins a tie, though its pairs are on top of another rule"
   })
 }
 
-const sessions = two_visits(["tea", "jam", "rye"], "sid")
+const sessions = visited_twice(["tea", "jam", "rye"], "sid=*")
 const changed_news: List<Text> = ["news?sid=1,monday", "news?sid=2,tuesday"]
 const figs: List<Text> = ["figs?sid=8", "figs?sid=9"]
 
@@ -240,7 +234,7 @@ test "an exception counts once, and only firm rules say what was collected there
 
 test "firm rules still apply on an exception" with scenarios {
   rows = sessions
-    + two_visits(["oat", "nut", "pea"], "tag")
+    + visited_twice(["oat", "nut", "pea"], "tag=*")
     + ["news?sid=1&tag=1,monday", "news?sid=2&tag=1,tuesday"]
   list: List<Text> = [
     "news?sid=8&tag=1", "news?sid=8&tag=2", "news?sid=9&tag=1", "news?sid=9", "figs?sid=8&tag=1",
@@ -281,13 +275,13 @@ test "tags are learned despite a corrected article, and its number is kept" with
 }
 
 test "a pair on an exception doesn't count" with scenarios {
-  rows = two_visits(["tea", "jam", "news"], "sid") + ["news?sid=3,corrected"]
+  rows = visited_twice(["tea", "jam", "news"], "sid=*") + ["news?sid=3,corrected"]
   with_tool(() => { expect kept(rows, figs, "--pairs-per-exception 1") == figs })
 }
 
 test "of two soft rules that don't qualify together, the one with more pairs wins" with scenarios {
-  rows = two_visits(["tea", "jam", "rye"], "x")
-    + two_visits(["oat", "nut", "pea", "yam"], "y")
+  rows = visited_twice(["tea", "jam", "rye"], "x=*")
+    + visited_twice(["oat", "nut", "pea", "yam"], "y=*")
     + ["c?x=1,c1", "c?x=2,c2", "d?y=1,d1", "d?y=2,d2", "both?x=1,one", "both?y=1,two"]
   list: List<Text> = ["e?x=1", "e?x=2", "f?y=1", "f?y=2", "d?y=3", "d?y=4"]
   with_tool(() => {
@@ -425,7 +419,7 @@ fn expect_pruned_on_site(rows: [Text], list: [(Text, Bool)], options: Str) {
 }
 
 test "each route is a page of its own, with a query that the history never saw" with scenarios {
-  rows = two_visits(numbered("s", 3), "s") + ["#!/article/1,article1", "#!/article/2,article2"]
+  rows = visited_twice(numbered("s", 3), "s=*") + ["#!/article/1,article1", "#!/article/2,article2"]
   list: List<(Text, Bool)> = [
     ("?lang=en#!/article/1", true),
     ("?lang=en#!/article/2", true),
@@ -480,7 +474,7 @@ test "a route counts as collected only if that very route was" with scenarios {
 // `id` gets a soft rule, and the articles are its one exception. They all have this fragment.
 fn numbered_articles(fragment: Str) -> List<Text> {
   rows = List.filled_by(4, n => "read?id={n + 1}{fragment},article{n + 1}")
-    + two_visits(numbered("id", 5), "id")
+    + visited_twice(numbered("id", 5), "id=*")
   rows.map(row => "https://a.example/{row}")
 }
 
@@ -534,7 +528,8 @@ test "an exception on a route covers only that route" with scenarios {
 }
 
 test "a pair that an exception only covers still counts, but isn't merged" with scenarios {
-  rows = two_visits(["tea", "jam"], "sid") + changed_news + ["news?sid=1#a,a", "news?sid=2#a,a"]
+  rows =
+    visited_twice(["tea", "jam"], "sid=*") + changed_news + ["news?sid=1#a,a", "news?sid=2#a,a"]
   with_tool(() => {
     expect kept(rows, figs + ["news?sid=3#a"], "--pairs-per-exception 3 --skip-collected")
       == ["figs?sid=8", "news?sid=3#a"]

@@ -1,7 +1,7 @@
 import ./address { split_all }
 import ./corpus { Crawl, Name, Site, Visit }
 import ./model { Model, Required, ignored_on, learn_from, subsets, support }
-import ./samples { history_of }
+import ./samples { history_of, numbered, visited_twice }
 
 // Returns the soft rules of http://a, each with its pairs to its exceptions. Each row is what
 // follows "http://a/".
@@ -12,83 +12,85 @@ fn soft_rules(rows: [Text], per_exception: RequiredPairs, required: RequiredPair
   rules.map((name, rule) => "{name} {rule.pairs.size} to {rule.exceptions.size}").join(", ")
 }
 
-// Visits that many documents twice each. In the query, # stands for the number of the visit.
-fn twice(count: Size, path: Str, query: Str) -> List<Text> {
-  List.filled_by(2 * count, n => "{path}{n / 2}?{query.replace("#", "{n % 2}")},{path}{n / 2}")
-}
-
-// The same for one page, which changes between the visits.
+// Visits a page twice, as `visited_twice` does, but it changes between the visits.
 fn changed(path: Str, query: Str) -> List<Text> {
-  List.filled_by(2, n => "{path}?{query.replace("#", "{n}")},{path} edition {n}")
+  ["1", "2"].map(visit => "{path}?{query.replace("*", visit)},{path} edition {visit}")
 }
 
 test "a soft rule needs the required pairs, and enough for each exception" {
-  rows = twice(6, "a", "s=#") + changed("news", "s=#") + changed("blog", "s=#")
+  rows = visited_twice(numbered("a", 6), "s=*") + changed("news", "s=*") + changed("blog", "s=*")
   expect soft_rules(rows, 3) == "s 6 to 2"
   expect soft_rules(rows, each(4, Int.max_value())) == ""
   expect soft_rules(rows, 1, required: 7) == ""
 }
 
 test "a parameter with no conflict has a firm rule, and no soft one" {
-  expect soft_rules(twice(3, "a", "s=#"), 1) == ""
+  expect soft_rules(visited_twice(numbered("a", 3), "s=*"), 1) == ""
 }
 
 test "a soft rule uncovers the evidence on other parameters" {
-  rows = twice(3, "a", "s=#") + changed("news", "s=#") + twice(3, "b", "s=#&tag=#")
+  rows = visited_twice(numbered("a", 3), "s=*")
+    + changed("news", "s=*")
+    + visited_twice(numbered("b", 3), "s=*&tag=*")
   expect soft_rules(rows, 3) == "s 6 to 1, tag 3 to 0"
 }
 
 test "a parameter that was refused is tried again on top of later rules" {
-  rows = twice(3, "a", "s=#")
-    + changed("news", "s=#")
-    + twice(3, "b", "t=#")
-    + changed("blog", "s=1&t=#")
-    + changed("blog", "s=2&t=#")
+  rows = visited_twice(numbered("a", 3), "s=*")
+    + changed("news", "s=*")
+    + visited_twice(numbered("b", 3), "t=*")
+    + changed("blog", "s=1&t=*")
+    + changed("blog", "s=2&t=*")
 
   // Alone, t has two exceptions. On top of s those are one, which s has to afford too.
   expect soft_rules(rows, 3) == "s 5 to 1"
-  expect soft_rules(rows + twice(3, "c", "s=#"), 3) == "s 6 to 2, t 3 to 1"
+  expect soft_rules(rows + visited_twice(numbered("c", 3), "s=*"), 3) == "s 6 to 2, t 3 to 1"
 }
 
 test "of two that don't qualify together, the better supported wins, and then the first by name" {
-  rows = twice(3, "a", "x=#") + changed("c", "x=#") + twice(3, "b", "y=#") + changed("d", "y=#")
+  rows = visited_twice(numbered("a", 3), "x=*")
+    + changed("c", "x=*")
+    + visited_twice(numbered("b", 3), "y=*")
+    + changed("d", "y=*")
   clash: List<Text> = ["both?x=1,one", "both?y=1,two"]
   expect soft_rules(rows, 3) == "x 3 to 1, y 3 to 1"
   expect soft_rules(rows + clash, 3) == "x 3 to 1"
-  expect soft_rules(rows + clash + twice(1, "e", "y=#"), 3) == "y 4 to 1"
+  expect soft_rules(rows + clash + visited_twice(["e"], "y=*"), 3) == "y 4 to 1"
 }
 
 test "a parameter is refused if it would make another soft rule fall short" {
-  rows = twice(3, "a", "s=#") + changed("news", "s=#") + twice(9, "b", "s=#&t=#")
+  rows = visited_twice(numbered("a", 3), "s=*")
+    + changed("news", "s=*")
+    + visited_twice(numbered("b", 9), "s=*&t=*")
   expect soft_rules(rows, 3) == "s 12 to 1, t 9 to 0"
 
   // With t, s would have 12 pairs to 5 exceptions, and t itself 9 to none.
   hidden = ["c", "d", "e", "f"]
-    .flat_map(path => changed(path, "s=#&t=a+b"))
-    .map(row => row.replace("1&t=a+b", "1&t=a%20b"))
+    .flat_map(path => changed(path, "s=*&t=a+b"))
+    .map(row => row.replace("2&t=a+b", "2&t=a%20b"))
   expect soft_rules(rows + hidden, 3) == "s 3 to 1"
 }
 
-const tags = "medium=#&source=#"
+const tags = "medium=*&source=*"
 
 // Visits articles that only `id` tells apart, and the first one changes between the visits.
 fn articles(count: Size, query: Str) -> List<Text> {
   List.filled_by(2 * count, n => {
     edition = if n == 1 { " corrected" } else { "" }
-    "read?id={n / 2}&{query.replace("#", "{n}")},article {n / 2}{edition}"
+    "read?id={n / 2}&{query.replace("*", "{n}")},article {n / 2}{edition}"
   })
 }
 
 // Each of that many documents is also served under a second number.
 fn aliases(count: Size, query: Str) -> List<Text> {
-  List.filled_by(2 * count, n => "read?id=alias{n}&{query.replace("#", "alias{n}")},alias {n / 2}")
+  List.filled_by(2 * count, n => "read?id=alias{n}&{query.replace("*", "alias{n}")},alias {n / 2}")
 }
 
 test "tags that always change together get soft rules despite a changed page" {
-  expect soft_rules(twice(3, "a", tags) + changed("news", tags), 3)
+  expect soft_rules(visited_twice(numbered("a", 3), tags) + changed("news", tags), 3)
     == "medium 3 to 1, source 3 to 1"
-  expect soft_rules(twice(3, "a", tags) + changed("news", tags), 4) == ""
-  expect soft_rules(twice(3, "a", tags) + changed("news", "medium=#"), 3)
+  expect soft_rules(visited_twice(numbered("a", 3), tags) + changed("news", tags), 4) == ""
+  expect soft_rules(visited_twice(numbered("a", 3), tags) + changed("news", "medium=*"), 3)
     == "medium 3 to 1, source 3 to 0"
 }
 
@@ -98,12 +100,13 @@ test "they do where another parameter picks the article, however many pairs that
 }
 
 test "a bundle wins over a parameter with fewer pairs" {
-  rows = twice(3, "a", "id=#") + changed("b", "id=#") + articles(5, tags)
+  rows = visited_twice(numbered("a", 3), "id=*") + changed("b", "id=*") + articles(5, tags)
   expect soft_rules(rows, 3) == "medium 4 to 1, source 4 to 1"
 }
 
-const campaigns =
-  twice(1, "a", tags) + twice(1, "b", "medium=#&name=#") + twice(1, "c", "name=#&source=#")
+const campaigns = visited_twice(["a"], tags)
+  + visited_twice(["b"], "medium=*&name=*")
+  + visited_twice(["c"], "name=*&source=*")
 
 test "parameters that change in twos get soft rules as one group" {
   rows = campaigns + changed("news", tags)
@@ -112,13 +115,16 @@ test "parameters that change in twos get soft rules as one group" {
 }
 
 test "a group sheds the parameter that picks the article, though that has pairs" {
-  rows = campaigns + articles(3, "{tags}&name=#") + aliases(2, tags)
+  rows = campaigns + articles(3, "{tags}&name=*") + aliases(2, tags)
   expect soft_rules(rows, 4, required: 2) == "medium 4 to 1, name 4 to 1, source 4 to 1"
 }
 
 test "a group sheds a parameter that would make an earlier soft rule fall short" {
-  rows = campaigns + changed("news", tags) + twice(2, "d", "s=#") + changed("blog", "s=#")
-  spoiler = twice(2, "e", "{tags}&x=#") + ["d0?s=0&x=a,other"]
+  rows = campaigns
+    + changed("news", tags)
+    + visited_twice(numbered("d", 2), "s=*")
+    + changed("blog", "s=*")
+  spoiler = visited_twice(numbered("e", 2), "{tags}&x=*") + ["d0?s=1&x=a,other"]
   expect soft_rules(rows + spoiler, 2, required: 2)
     == "medium 2 to 1, name 2 to 0, s 2 to 1, source 2 to 1"
 }
