@@ -74,8 +74,54 @@ fn Saved.applied_to(self, visits: [Visit], list: [Link], collected: [Link]) -> E
   expected
 }
 
-fn saved_report() -> Saved {
-  json.decode<Saved>(read_file("report") else panic("the report wasn't saved"))
+fn with_files(visits: [Visit], list: [Link], layout: Layout, scene: fn()) {
+  scenarios.run(main.main, autostart: false, () => {
+    write_file("history", "address,fingerprint\n{csv_rows(visits).join("\n")}")
+    write_file("list", written(list, layout))
+    scene()
+  })
+}
+
+// What a run that succeeded printed and saved.
+data Output { list: Text, report: Text }
+
+fn run_on(list_file: Str, options: Str) -> Output {
+  outcome = run_command("history {list_file} --report report {options}")
+  expect outcome.exit_code == 0
+  Output { list: outcome.stdout, report: read_file("report") else panic("the report wasn't saved") }
+}
+
+fn Output.saved(self) -> Saved { json.decode<Saved>(@report) }
+
+// The part of the report that says what was learned.
+fn Output.findings(self) -> Text {
+  from_rules = @report.cut_text(`"rules":`).1 else panic("the report has rules")
+  from_rules.cut_text(`"removed":`).0
+}
+
+fn Output.is_within(self, longer: Output) -> Bool {
+  Set.of(longer.list.lines()).has_all(Set.of(@list.lines()))
+}
+
+// Expects a run to prune as its saved rules say, and a second run on what it printed to learn the
+// same and remove nothing. Returns the first run's output.
+fn checked_run(visits: [Visit], list: [Link], options: Str) -> Output {
+  once = run_on("list", options)
+  saved = once.saved()
+  collected = if options.contains("--skip-collected") {
+    visits.map(visit => visit.link)
+  } else {
+    []
+  }
+
+  expected = saved.applied_to(visits, list, collected)
+  expect once.list == written(expected.kept, :plain)
+  expect saved.removed == expected.removed
+
+  write_file("shorter", once.list)
+  twice = run_on("shorter", options)
+  expect twice.list == once.list and twice.saved() == Saved { ..saved, removed: [] }
+  once
 }
 
 test "the printed list follows the saved rules, and a second run prints it again" (
@@ -88,16 +134,10 @@ test "the printed list follows the saved rules, and a second run prints it again
   set_time_limit(120s)
   visits = corpus.visits()
   list = wanted.list(visits)
-  options = "--report report --min-pairs {required}"
-    + if skips_collected { " --skip-collected" } else { "" }
+  options = "--min-pairs {required}" + if skips_collected { " --skip-collected" } else { "" }
 
-  scenarios.run(main.main, autostart: false, () => {
-    write_file("history", "address,fingerprint\n{csv_rows(visits).join("\n")}")
-    write_file("list", written(list, layout))
-    once = run_command("history list {options}")
-    expect once.exit_code == 0
-
-    saved = saved_report()
+  with_files(visits, list, layout, () => {
+    saved = checked_run(visits, list, options).saved()
     expect saved.required_pairs == required
     expect saved.pairs_per_exception is none and saved.soft_rules.is_empty()
     for site in Site.all {
@@ -105,16 +145,6 @@ test "the printed list follows the saved rules, and a second run prints it again
       ignored = names_on(saved.rules, site)
       expect is_safe(own, ignored) and ignored.all(name => support(own, ignored, name) >= required)
     }
-
-    collected = if skips_collected { visits.map(visit => visit.link) } else { [] }
-    expected = saved.applied_to(visits, list, collected)
-    expect once.stdout == written(expected.kept, :plain)
-    expect saved.removed == expected.removed
-
-    write_file("shorter", once.stdout)
-    twice = run_command("history shorter {options}")
-    expect twice.exit_code == 0 and twice.stdout == once.stdout
-    expect saved_report() == Saved { ..saved, removed: [] }
   })
 }
 
@@ -128,36 +158,18 @@ test "soft rules only shorten the list, as the saved ones say, and a second run 
   set_time_limit(120s)
   visits = crawl.visits()
   list = wanted.visits().map(visit => visit.link)
-  firm_options = "--report report --min-pairs {required}"
-    + if skips_collected { " --skip-collected" } else { "" }
+  firm_options = "--min-pairs {required}" + if skips_collected { " --skip-collected" } else { "" }
   options = "{firm_options} --pairs-per-exception {per_exception}"
 
-  scenarios.run(main.main, autostart: false, () => {
-    write_file("history", "address,fingerprint\n{csv_rows(visits).join("\n")}")
-    write_file("list", written(list, :plain))
-    longer = run_command("history list {firm_options}")
-    once = run_command("history list {options}")
-    expect once.exit_code == 0 and once.stdout.lines().all(line => longer.stdout.lines().has(line))
+  with_files(visits, list, :plain, () => {
+    longer = run_on("list", firm_options)
+    output = checked_run(visits, list, options)
+    expect output.is_within(longer)
 
-    saved = saved_report()
+    saved = output.saved()
     expect saved.pairs_per_exception == per_exception
     expect Site.all.all(site => saved.model(visits, site).qualifies(required, per_exception))
-
-    collected = if skips_collected { visits.map(visit => visit.link) } else { [] }
-    expected = saved.applied_to(visits, list, collected)
-    expect once.stdout == written(expected.kept, :plain)
-    expect saved.removed == expected.removed
-
-    write_file("shorter", once.stdout)
-    expect run_command("history shorter {options}").stdout == once.stdout
   })
-}
-
-// The part of the report that says what was learned.
-fn saved_findings() -> Text {
-  report = read_file("report") else panic("the report wasn't saved")
-  from_rules = report.cut_text(`"rules":`).1 else panic("the report has rules")
-  from_rules.cut_text(`"removed":`).0
 }
 
 test "ignoring fragments learns the same, prunes as the model does, and prints the same again" (
@@ -170,28 +182,15 @@ test "ignoring fragments learns the same, prunes as the model does, and prints t
   set_time_limit(120s)
   visits = with_fragments_mattering_on(crawl.visits(), matter_on)
   list = wanted.visits().map(visit => visit.link)
-  other_options = "--report report --min-pairs 1"
+  other_options = "--min-pairs 1"
     + (if allows_soft { " --pairs-per-exception 1" } else { "" })
     + (if skips_collected { " --skip-collected" } else { "" })
   options = "{other_options} --ignore-fragments"
 
-  scenarios.run(main.main, autostart: false, () => {
-    write_file("history", "address,fingerprint\n{csv_rows(visits).join("\n")}")
-    write_file("list", written(list, :plain))
-    expect run_command("history list {other_options}").exit_code == 0
-    learned = saved_findings()
-    once = run_command("history list {options}")
-    expect once.exit_code == 0 and saved_findings() == learned
-
-    saved = saved_report()
-    expect saved.ignore_fragments
-    collected = if skips_collected { visits.map(visit => visit.link) } else { [] }
-    expected = saved.applied_to(visits, list, collected)
-    expect once.stdout == written(expected.kept, :plain)
-    expect saved.removed == expected.removed
-
-    write_file("shorter", once.stdout)
-    expect run_command("history shorter {options}").stdout == once.stdout
+  with_files(visits, list, :plain, () => {
+    learned = run_on("list", other_options).findings()
+    output = checked_run(visits, list, options)
+    expect output.findings() == learned and output.saved().ignore_fragments
   })
 }
 
@@ -203,18 +202,14 @@ test "ignoring fragments loses no observed document, and soft rules still only s
   set_time_limit(120s)
   visits = with_fragments_mattering_on(crawl.visits(), matter_on)
   list = (wanted.visits() + visits).map(visit => visit.link)
-  options = "history list --report report --min-pairs 1 --ignore-fragments"
+  options = "--min-pairs 1 --ignore-fragments"
 
-  scenarios.run(main.main, autostart: false, () => {
-    write_file("history", "address,fingerprint\n{csv_rows(visits).join("\n")}")
-    write_file("list", written(list, :plain))
-    longer = run_command(options).stdout.lines().map(line => copy line)
-    firm_removals = saved_report().removed
-    expect run_command("{options} --pairs-per-exception 1").stdout
-      .lines()
-      .all(line => longer.has(line))
+  with_files(visits, list, :plain, () => {
+    firm = run_on("list", options)
+    softened = run_on("list", "{options} --pairs-per-exception 1")
+    expect softened.is_within(firm)
 
-    for removed in [firm_removals, saved_report().removed] {
+    for removed in [firm.saved().removed, softened.saved().removed] {
       stands_for = Map.of(removed, removal => (removal.address, removal.duplicate_of))
       for _, merged in visits.group_by(
         visit => stands_for.get(visit.link.text()) else visit.link.text()
