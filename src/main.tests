@@ -4,6 +4,7 @@ import server/scenarios {
   CommandResult, check_all_or_nothing, read_file, run_command, start_command, write_file,
 }
 import ./runs { example_list, usual, with_tool }
+import ./samples { visited_twice }
 
 fn failure(exit_code: Int, message: Str) -> CommandResult {
   CommandResult { exit_code, stderr: "query-params: {message}\n" }
@@ -40,11 +41,71 @@ test "the options ask for more evidence, or leave out what was collected" with s
   })
 }
 
+test "files from a spreadsheet are read as they are" with scenarios {
+  rows = [
+    "\u{feff}fingerprint,note,address",
+    "",
+    ` tea ,"a ""good"" one","https://a.example/tea?s=1,2"`,
+    "tea,, https://a.example/tea?s=3 ",
+    "",
+  ]
+  lines = [
+    "\u{feff}  https://a.example/figs?s=1 ",
+    "",
+    "https://a.example/figs?s=2",
+    "https://a.example/jam?k=a,b",
+  ]
+  with_tool(() => {
+    write_file("history", rows.join("\r\n"))
+    write_file("list", lines.join("\r\n"))
+    outcome = run_command("{usual} --min-pairs 1")
+    expect outcome.exit_code == 0
+    expect outcome.stdout == "https://a.example/figs?s=1\nhttps://a.example/jam?k=a,b\n"
+  })
+}
+
+// A refused run writes no report, and leaves its inputs as they were.
+fn expect_refused(command: Str, expected: CommandResult) {
+  inputs = (read_file("history"), read_file("list"))
+  expect run_command(command) == expected
+  expect read_file("report") is none and (read_file("history"), read_file("list")) == inputs
+}
+
+const no_site = "invalid address: it needs a scheme and a host, as in https://example.org/"
+
+test "the first bad line is named, and blank ones count toward its number" with scenarios {
+  with_tool(() => {
+    write_file("list", "https://a.example/figs\n\na.example/jam\nhttps://a.example/rye\n")
+    expect_refused(usual, failure(1, "list: line 3: {no_site}"))
+
+    rows = "https://a.example/tea,tea\n\nhttps://a.example/jam, \nnonsense,rye\n"
+    write_file("history", "address,fingerprint\n{rows}")
+    write_file("list", "https://a.example/figs\n")
+    expect_refused(usual, failure(1, "history: line 4: the fingerprint is blank"))
+  })
+}
+
+test "a report that would overwrite the list is refused, and the list can still be pruned"
+    with scenarios {
+  rows = visited_twice(["tea", "jam", "rye"], "s=*").map(row => "https://a.example/{row}\n")
+  with_tool(() => {
+    write_file("history", "address,fingerprint\n{rows.join("")}")
+    write_file(
+      "list",
+      "https://a.example/figs?s=1\nhttps://a.example/figs?s=2\nhttps://a.example/tea\n",
+    )
+    expect_refused("history list --report ./list", failure(2, "--report would overwrite list"))
+
+    outcome = run_command(usual)
+    expect outcome.exit_code == 0
+    expect outcome.stdout == "https://a.example/figs?s=1\nhttps://a.example/tea\n"
+  })
+}
+
 test "a mistake in an input stops the run before anything is written" with scenarios {
   with_tool(() => {
     write_file("bad", "https://a.example/\nb.example/page\n")
-    reason = "invalid address: it needs a scheme and a host, as in https://example.org/"
-    expect run_command("history bad --report report") == failure(1, "bad: line 2: {reason}")
+    expect run_command("history bad --report report") == failure(1, "bad: line 2: {no_site}")
     expect run_command("bad list --report report")
       == failure(1, "bad: line 1: the header has no column named address")
     expect read_file("report") is none

@@ -106,3 +106,55 @@ test "the first by name wins a tie, though its pairs are on top of another rule"
     ])
   })
 }
+
+const sessions = visited_twice(["tea", "jam", "rye"], "s=*")
+
+test "a rule covers blank, repeated and escaped uses, and the rest count as written"
+    with scenarios {
+  list: List<Line> = [
+    :stays("figs?x=&s=1&x="),
+    :goes("figs?s&x=&%73=2&x=&s="),
+    :stays("figs?x="),
+    :stays("figs?x"),
+    :stays("figs?x=&S=1"),
+    :stays("figs?x=1&y=2"),
+    :stays("figs?y=2&x=1"),
+    :stays("figs?x=%31&y=2"),
+    :goes("figs?x=1&s=9&y=2"),
+  ]
+  with_tool(() => expect_pruned(sessions, list))
+}
+
+test "a site is a scheme, a host in either case, and a port" with scenarios {
+  list: List<Line> = [
+    :stays("https://a.example/figs?s=1"),
+    :goes("https://a.example/figs?s=2"),
+    :stays("https://A.EXAMPLE/figs?s=1"),
+    :goes("https://A.EXAMPLE/figs?s=2"),
+    :stays("http://a.example/figs?s=1"),
+    :stays("http://a.example/figs?s=2"),
+    :stays("https://www.a.example/figs?s=1"),
+    :stays("https://www.a.example/figs?s=2"),
+    :stays("https://a.example:443/figs?s=1"),
+    :stays("https://a.example:443/figs?s=2"),
+  ]
+  with_tool(() => expect_pruned(sessions, list))
+}
+
+test "two fingerprints block only a rule that merges their address, and a respelling is no pair"
+    with scenarios {
+  rows = sessions
+    + ["news?s=1,monday", "news?s=1,tuesday"]
+    + visited_twice(["tea", "jam", "rye"], "t=*")
+    + ["blog?t=1,old", "blog?t=1,new", "blog?t=2,old"]
+    + ["oat", "nut", "pea"].flat_map(page => ["{page}?q=a+b,{page}", "{page}?q=a%20b,{page}"])
+  list: List<Line> = [
+    :stays("news?s=8"),
+    :goes("news?s=9"),
+    :stays("figs?t=1"),
+    :stays("figs?t=2"),
+    :stays("figs?q=1"),
+    :stays("figs?q=2"),
+  ]
+  with_tool(() => expect_pruned(rows, list))
+}
