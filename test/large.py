@@ -4,10 +4,9 @@
 It has the shapes that would make a search through pairs or subsets take hours. Pass a number of
 articles to try another size.
 """
-import json
-import os
-import subprocess
 import sys
+
+from harness import run
 
 articles = int(sys.argv[1]) if len(sys.argv) > 1 else 20_000
 tags = [f"tag{n:02}" for n in range(30)]
@@ -34,25 +33,13 @@ def history():
         yield f"https://blog.example/{n // 2}?" + "&".join(f"{tag}={n}" for tag in tags), f"post {n // 2}"
 
 
-def run(addresses):
-    with open("list.txt", "w") as file:
-        file.writelines(f"{address}\n" for address in addresses)
-    command = [os.environ["PROGRAM"], "history.csv", "list.txt", "--report", "report.json"]
-    return subprocess.run(command, check=True, stdout=subprocess.PIPE, text=True).stdout.splitlines()
-
-
-with open("history.csv", "w") as file:
-    file.write("address,fingerprint\n")
-    file.writelines(f"{address},{fingerprint}\n" for address, fingerprint in history())
-
 firsts = [f"https://news.example/index.php?session=c&id={n}" for n in range(articles)]
 repeats = [f"https://news.example/index.php?id={n}&session=d" for n in range(articles)]
 others = [f"https://site0.example/?session={n}" for n in range(articles)]
 others += [f"https://closed.example/?id={articles + n}" for n in range(articles)]
-assert run(firsts + repeats + others) == firsts + others
+kept, report = run(history(), firsts + repeats + others)
 
-with open("report.json") as file:
-    report = json.load(file)
+assert kept == firsts + others
 assert [(each["address"], each["duplicate_of"]) for each in report["removed"]] == list(zip(repeats, firsts))
 rules = [(rule["site"], rule["parameter"]) for rule in report["rules"]]
 assert rules == [("https://blog.example", tag) for tag in tags] + [

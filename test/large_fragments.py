@@ -4,10 +4,9 @@
 It has pages with very many fragments, which would take hours to compare pair by pair. Pass a number
 of articles to try another size. There are four past addresses for each.
 """
-import json
-import os
-import subprocess
 import sys
+
+from harness import run
 
 articles = int(sys.argv[1]) if len(sys.argv) > 1 else 20_000
 
@@ -22,26 +21,16 @@ def history():
         yield f"https://app.example/manual#{n}", "manual"
 
 
-with open("history.csv", "w") as file:
-    file.write("address,fingerprint\n")
-    file.writelines(f"{address},{fingerprint}\n" for address, fingerprint in history())
-
 firsts = [f"https://news.example/?id={n}&session=c#top" for n in range(articles)]
 same_session = [f"https://news.example/?id={n}&session=c" for n in range(articles)]
 other_session = [f"https://news.example/?id={n}&session=d#top" for n in range(articles)]
 views = [f"https://app.example/#view{n}" for n in range(articles)]
 views += [f"https://app.example/manual#/{n}" for n in range(articles // 10)]
 sections = [f"https://app.example/manual#{n}" for n in range(articles)]
-with open("list.txt", "w") as file:
-    file.writelines(f"{address}\n" for address in firsts + same_session + other_session + views + sections)
+addresses = firsts + same_session + other_session + views + sections
+kept, report = run(history(), addresses, "--pairs-per-exception", "5", "--ignore-fragments")
 
-command = [os.environ["PROGRAM"], "history.csv", "list.txt", "--report", "report.json"]
-command += ["--pairs-per-exception", "5", "--ignore-fragments"]
-kept = subprocess.run(command, check=True, stdout=subprocess.PIPE, text=True).stdout.splitlines()
 assert kept == firsts + other_session[::100] + views + sections[:1]
-
-with open("report.json") as file:
-    report = json.load(file)
 assert report["ignore_fragments"] is True
 assert [(each["address"], each["duplicate_of"], each["soft"]) for each in report["removed"]] == [
     *[(same_session[n], firsts[n], False) for n in range(articles)],

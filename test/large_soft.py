@@ -4,10 +4,9 @@
 It has the shapes that would take hours if each trial went through a whole site, or a whole page.
 Pass a number of articles to try another size. There are about ten past addresses for each.
 """
-import json
-import os
-import subprocess
 import sys
+
+from harness import run
 
 articles = int(sys.argv[1]) if len(sys.argv) > 1 else 10_000
 rare = [f"rare{n:06}" for n in range(articles // 20)]
@@ -43,21 +42,11 @@ def history():
             yield from two_visits(f"{site}/{page}?s=*", f"page {page}", page == 0)
 
 
-with open("history.csv", "w") as file:
-    file.write("address,fingerprint\n")
-    file.writelines(f"{address},{fingerprint}\n" for address, fingerprint in history())
-
 firsts = [f"https://news.example/?id={n}&session=a" for n in range(articles)]
 repeats = [f"https://news.example/?id={n}&session=b" for n in range(articles)]
-with open("list.txt", "w") as file:
-    file.writelines(f"{address}\n" for address in firsts + repeats)
+kept, report = run(history(), firsts + repeats, "--pairs-per-exception", "5")
 
-command = [os.environ["PROGRAM"], "history.csv", "list.txt", "--report", "report.json", "--pairs-per-exception", "5"]
-kept = subprocess.run(command, check=True, stdout=subprocess.PIPE, text=True).stdout.splitlines()
 assert kept == firsts + repeats[::100]
-
-with open("report.json") as file:
-    report = json.load(file)
 corrected = len(repeats[::100])
 assert report["rules"] == [] and all(each["soft"] for each in report["removed"])
 assert [(rule["site"], rule["parameter"], rule["supporting_pairs"], rule["exceptions"]) for rule in report["soft_rules"]] == [

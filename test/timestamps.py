@@ -4,10 +4,8 @@
 Each visit brings a new parameter name, so any work that's done again for each name takes minutes.
 """
 import itertools
-import json
-import os
-import resource
-import subprocess
+
+from harness import run
 
 site = "https://a.example"
 stamps = [str(1_700_000_000 + 3600 * n) for n in range(8760)]
@@ -15,13 +13,9 @@ stamps = [str(1_700_000_000 + 3600 * n) for n in range(8760)]
 
 def learn(rows, *options):
     """Returns the report. It limits processor time, which a busy machine doesn't add to."""
-    with open("history.csv", "w") as file:
-        file.write("address,fingerprint\n")
-        file.writelines(f"{site}{address},{fingerprint}\n" for address, fingerprint in rows)
-    command = [os.environ["PROGRAM"], "history.csv", "list.txt", "--report", "report.json", *options]
-    subprocess.run(command, check=True, preexec_fn=lambda: resource.setrlimit(resource.RLIMIT_CPU, (20, 20)))
-    with open("report.json") as file:
-        return json.load(file)
+    history = [(site + address, fingerprint) for address, fingerprint in rows]
+    _, report = run(history, [], *options, max_cpu_seconds=20)
+    return report
 
 
 def feed(newest, new, address="/a{number}?{stamp}"):
@@ -45,8 +39,6 @@ def plainly(articles):
 def ruled(rules):
     return [rule["parameter"] for rule in rules]
 
-
-open("list.txt", "w").close()
 
 # The first and last visits are short of pairs, and without them so are the next.
 report = learn(feed(4, 2) + [(f"/old{n}", f"old{n}") for n in range(100_000)])
