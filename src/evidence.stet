@@ -1,16 +1,7 @@
 // Finds what the history says for and against ignoring a parameter. One document may have been seen
 // under a great many addresses, so nothing here goes through all of their pairs.
 import ./address { Observation }
-import ./rules { Pair, RequiredPairs }
-
-pub data Standing { pairs: Int, exceptions: Int }
-
-// What a rule needs.
-pub data Threshold { required: RequiredPairs, pairs_per_exception: RequiredPairs = 1 }
-
-pub fn Threshold.is_met_by(self, standing: Standing) -> Bool {
-  standing.pairs >= @required and standing.exceptions <= standing.pairs / @pairs_per_exception
-}
+import ./rules { Pair }
 
 // Returns two of these observations that differ in both address and fingerprint, if any do.
 pub fn find_conflict(history: [Observation], members: [Size]) -> Pair? {

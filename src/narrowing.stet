@@ -2,8 +2,9 @@
 // neighbors short, as along a feed's timestamps, so it looks only at the addresses that have it.
 import random
 import ./address { Observation }
-import ./evidence { Standing, Threshold, find_differences, holders_by_name, supported_together }
+import ./evidence { find_differences, holders_by_name, supported_together }
 import ./rules { Pair, RequiredPairs }
+import ./tally { Tally, Threshold, add_count }
 
 pub type Narrowing {
   history: [Observation],
@@ -16,8 +17,6 @@ pub type Narrowing {
   samples: Map<Size, Size> = Map(),  // the sample of each member's page, unless it's alone there
   rng: random.Rng,
 }
-
-type Tally { pages_by_document: Map<Text, Int> = Map(), exceptions: Int = 0 }
 
 // Counts how many of its members differ from one of them, its *sample*. They're counted again if
 // that one leaves, so it's drawn at random. Which one it is makes no difference to the tallies.
@@ -72,7 +71,7 @@ pub fn Narrowing.new(
     holders: holders_by_name(history, pages.flat_map(members => members)),
     ignored: firm.union(group),
     short: group,
-    tallies: Map.of(group.keys(), name => (name, Tally {})),
+    tallies: Map.of(group.keys(), name => (name, Tally.new())),
     rng: random.new(0),
   }
 
@@ -133,14 +132,8 @@ fn Narrowing.take_off_page(edit self, sample: Size, leaving: [Size]) {
 // Adds a page on which this parameter differs, or takes one away.
 fn Narrowing.tally(edit self, name: Str, sample: Size, has_conflict: Bool, times: Int) {
   edit tally = @tallies[name]
-  if has_conflict {
-    tally.exceptions += times
-  } else {
-    _ = add_count(edit tally.pages_by_document, @history[sample].fingerprint, times)
-  }
-
-  standing = Standing { pairs: tally.pages_by_document.size, exceptions: tally.exceptions }
-  if @ignored.has(name) and not @threshold.is_met_by(standing) {
+  tally.count_page(@history[sample].fingerprint, has_conflict, times)
+  if @ignored.has(name) and not @threshold.is_met_by(tally.standing()) {
     @short.add(name)
   } else {
     @short.swap_remove(name)
@@ -167,11 +160,4 @@ fn Page.count(
   }
 
   settled
-}
-
-// Returns the new count, and leaves the key out if that's zero.
-fn add_count(edit counts: Map<Text, Int>, key: Str, times: Int) -> Int {
-  count = (counts.get(key) else 0) + times
-  if count == 0 { counts.swap_remove(key) } else { counts.set(key, count) }
-  count
 }

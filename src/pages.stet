@@ -2,8 +2,9 @@
 // more looks only at the addresses that have them, and at a few of each page that those would join.
 import ./address { Identity, Observation }
 import ./changed { Changed }
-import ./evidence { Standing, find_conflict, find_differences, one_per_document }
+import ./evidence { find_conflict, find_differences, one_per_document }
 import ./rules { Pair, SoftRule }
+import ./tally { Standing, Tally }
 
 // Four of a page's observations show any conflict or new difference with another page's. The rest
 // only give a wider choice of pairs, and all of them would be thousands on a page of timestamps.
@@ -22,10 +23,6 @@ type Page {
   conflict: Pair? = none,
   differences: Map<Text, Pair> = Map(),  // the soft rules' parameters that differ on it
 }
-
-// What the pages say of a soft rule, or a change in that. A document may have pairs on several
-// pages, and counts until the last of them becomes an exception.
-type Tally { pages_by_document: Map<Text, Int> = Map(), exceptions: Int = 0 }
 
 // What would come of ignoring some more parameters.
 pub type Trial {
@@ -72,7 +69,7 @@ fn Page.all_witnesses(self) -> List<Size> {
 // `holders` are the members that have any of these parameters.
 pub fn Pages.trial(self, names: [Text], holders: [Size]) -> Trial {
   tried = Set.of(names)
-  var trial = Trial { changes: Map.of(names, name => (name, Tally {})) }
+  var trial = Trial { changes: Map.of(names, name => (name, Tally.new())) }
   for identity, arrivals in holders.group_by(
     at => @history[at].address.identity(name => tried.has(name) or @ignored.has(name))
   ) {
@@ -113,12 +110,8 @@ fn count(
   name: Str,
   times: Int,
 ) {
-  edit change = changes.get_or_insert(name, Tally {})
-  if page.conflict is none {
-    change.pages_by_document.get_or_insert(history[page.witnesses[0]].fingerprint, 0) += times
-  } else {
-    change.exceptions += times
-  }
+  edit change = changes.get_or_insert(name, Tally.new())
+  change.count_page(history[page.witnesses[0]].fingerprint, page.conflict is not none, times)
 }
 
 // A page that becomes an exception changes the tallies of all its differences. They may be many, so
@@ -139,31 +132,20 @@ fn Pages.all_changes(self, trial: Trial) -> Map<Text, Tally> {
 }
 
 // Returns how one of the parameters that were tried would stand.
-pub fn Trial.standing(self, name: Str) -> Standing { Tally {}.after(@changes[name]) }
+pub fn Trial.standing(self, name: Str) -> Standing { @changes[name].standing() }
 
 // Returns how each rule that the trial adds or changes would stand after it.
 pub fn Pages.standings(self, trial: Trial) -> Map<Text, Standing> {
   var standings = Map<Text, Standing>()
   for name, change in @all_changes(trial) {
     standings[name] = if @tallies.get(name) is some(tally) {
-      tally.after(change)
+      tally.standing_after(change)
     } else {
-      Tally {}.after(change)
+      change.standing()
     }
   }
 
   standings
-}
-
-fn Tally.after(self, change: Tally) -> Standing {
-  var pairs = @pages_by_document.size
-  for document, added in change.pages_by_document {
-    before = @pages_by_document.get(document) else 0
-    if before == 0 and added > 0 { pairs += 1 }
-    if before > 0 and before + added == 0 { pairs -= 1 }
-  }
-
-  Standing { pairs, exceptions: @exceptions + change.exceptions }
 }
 
 // The trial has to be of the pages as they are now.
@@ -188,13 +170,7 @@ pub fn Pages.adopt(edit self, take trial: Trial) {
   for (identity, page) in trial.merged.into_list() { @pages[identity] = page }
   for name, change in changes {
     @ignored.add(name)
-    edit tally = @tallies.get_or_insert(name, Tally {})
-    tally.exceptions += change.exceptions
-    for document, added in change.pages_by_document {
-      edit count = tally.pages_by_document.get_or_insert(document, 0)
-      count += added
-      if count == 0 { tally.pages_by_document.swap_remove(document) }
-    }
+    @tallies.get_or_insert(name, Tally.new()).adjust(change)
   }
 }
 

@@ -1,11 +1,11 @@
 // Searches each site's history for soft rules, once its firm rules are settled.
 import ./address { Observation }
 import ./bundles { Bundle, find_bundles }
-import ./evidence { Threshold }
 import ./learn { Findings, members_by_site }
 import ./narrowing { Narrowing }
 import ./pages { Pages, Trial }
 import ./rules { RequiredPairs, SoftRules }
+import ./tally { Threshold }
 
 // The search of one site. No refusal is final, since ignoring more may add pairs or join
 // exceptions.
