@@ -11,16 +11,17 @@ pub type Narrowing {
   threshold: Threshold,
   holders: Map<Text, List<Size>>,
   pub readonly ignored: Set<Text>,
-  pub readonly short: Set<Text>,     // those of the group that don't meet the threshold
-  tallies: Map<Text, Tally>,         // one for each of the group, even once it's dropped
-  pages: Map<Size, Page> = Map(),    // by their samples
+  pub readonly short: Set<Text>,  // those of the group that don't meet the threshold
+  tallies: Map<Text, Tally>,  // one for each of the group, even once it's dropped
+  pages: Map<Size, SampledPage> = Map(),  // by their samples
   samples: Map<Size, Size> = Map(),  // the sample of each member's page, unless it's alone there
   rng: random.Rng,
 }
 
-// Counts how many of its members differ from one of them, its *sample*. They're counted again if
-// that one leaves, so it's drawn at random. Which one it is makes no difference to the tallies.
-type Page {
+// A page that only ever shrinks, so it can't rely on any few of its members. It counts how many
+// differ from one of them, its *sample*. They're counted again if that one leaves, so it's drawn at
+// random. Which one it is makes no difference to the tallies.
+type SampledPage {
   sample: Size,
   members: Set<Size>,
   other_addresses: Int = 0,
@@ -101,7 +102,7 @@ fn Narrowing.add_page(edit self, members: [Size]) {
     return
   }
 
-  var page = Page { sample: members[@rng.below(members.size)], members: Set.of(members) }
+  var page = SampledPage { sample: members[@rng.below(members.size)], members: Set.of(members) }
   for at in members {
     @samples[at] = page.sample
     _ = page.count(@history, at, 1, name => @tallies.has(name))
@@ -140,10 +141,10 @@ fn Narrowing.tally(edit self, name: Str, sample: Size, has_conflict: Bool, times
   }
 }
 
-fn Page.has_conflict(self) -> Bool { @other_addresses > 0 and @other_documents > 0 }
+fn SampledPage.has_conflict(self) -> Bool { @other_addresses > 0 and @other_documents > 0 }
 
 // Counts a member in or out, and returns the wanted parameters that no longer differ.
-fn Page.count(
+fn SampledPage.count(
   edit self,
   history: [Observation],
   at: Size,

@@ -13,13 +13,16 @@ const max_witnesses = 16
 pub type Pages {
   history: [Observation],
   pub readonly ignored: Set<Text>,  // the parameters with a rule of either kind
-  pages: Map<Identity, Page>,
+  pages: Map<Identity, WitnessedPage>,
   tallies: Map<Text, Tally>,  // one for each soft rule
   changed: Changed = Changed.new(),
 }
 
-type Page {
-  witnesses: List<Size>,  // its first two observations, then those of its conflict and differences
+// A page that only ever grows, so a few of its observations, its *witnesses*, can stand for it.
+// They are its first two, then those of its conflict, and then those of its differences until there
+// are `max_witnesses`. So they may not show every difference, as `all_witnesses` does.
+type WitnessedPage {
+  witnesses: List<Size>,
   conflict: Pair? = none,
   differences: Map<Text, Pair> = Map(),  // the soft rules' parameters that differ on it
 }
@@ -27,17 +30,18 @@ type Page {
 // What would come of ignoring some more parameters.
 pub type Trial {
   replaced: Set<Identity> = Set(),
-  merged: Map<Identity, Page> = Map(),  // with only the differences that their witnesses show
-  changes: Map<Text, Tally>,            // for the parameters of those differences
+  // with only the differences that their witnesses show
+  merged: Map<Identity, WitnessedPage> = Map(),
+  changes: Map<Text, Tally>,  // for the parameters of those differences
 }
 
 // No two of `members` may have both the same address and the same fingerprint, and the firm rules
 // may make no conflict.
 pub fn Pages.new(history: [Observation], members: [Size], firm: Set<Text>) -> Pages {
-  var pages = Map<Identity, Page>()
+  var pages = Map<Identity, WitnessedPage>()
   for at in members {
     identity = history[at].address.identity(name => firm.has(name))
-    edit page = pages.get_or_insert(identity, Page { witnesses: [] })
+    edit page = pages.get_or_insert(identity, WitnessedPage { witnesses: [] })
     if page.witnesses.size < 2 { page.witnesses.push(at) }
   }
 
@@ -46,13 +50,17 @@ pub fn Pages.new(history: [Observation], members: [Size], firm: Set<Text>) -> Pa
 
 // A page with no conflict is all one document or all one address, so any two of it show all that
 // another observation could conflict with.
-fn Page.new(history: [Observation], members: [Size], is_soft: fn(Str) -> Bool) -> Page {
+fn WitnessedPage.new(
+  history: [Observation],
+  members: [Size],
+  is_soft: fn(Str) -> Bool,
+) -> WitnessedPage {
   conflict = find_conflict(history, members)
   differences = find_differences(history, members, is_soft)
   var witnesses = Set.of(members.first_items(2))
   if conflict is some(pair) { witnesses.extend([pair.first, pair.second]) }
   for (_, pair) in differences { witnesses.extend([pair.first, pair.second]) }
-  Page {
+  WitnessedPage {
     witnesses: witnesses.keys().first_items(max_witnesses),
     conflict,
     differences: Map.of_pairs(differences),
@@ -60,7 +68,7 @@ fn Page.new(history: [Observation], members: [Size], is_soft: fn(Str) -> Bool) -
 }
 
 // Enough of its observations to show every one of its differences.
-fn Page.all_witnesses(self) -> List<Size> {
+fn WitnessedPage.all_witnesses(self) -> List<Size> {
   var all = Set.of(@witnesses)
   for _, pair in @differences { all.extend([pair.first, pair.second]) }
   all.into_list()
@@ -88,7 +96,7 @@ pub fn Pages.trial(self, names: [Text], holders: [Size]) -> Trial {
       }
     }
 
-    page = Page.new(@history, members, name => tried.has(name) or @tallies.has(name))
+    page = WitnessedPage.new(@history, members, name => tried.has(name) or @tallies.has(name))
     for name, _ in page.differences {
       count(edit trial.changes, @history, page, name, 1)
       if @pages.get(identity) is some(joined) and joined.differences.has(name) {
@@ -106,7 +114,7 @@ pub fn Pages.trial(self, names: [Text], holders: [Size]) -> Trial {
 fn count(
   edit changes: Map<Text, Tally>,
   history: [Observation],
-  page: Page,
+  page: WitnessedPage,
   name: Str,
   times: Int,
 ) {
@@ -150,16 +158,29 @@ pub fn Pages.standings(self, trial: Trial) -> Map<Text, Standing> {
 
 // The trial has to be of the pages as they are now.
 pub fn Pages.adopt(edit self, take trial: Trial) {
-  changes = @all_changes(trial)
-  for identity, page in trial.merged {
-    // A page that no trial can move looks the same to a new parameter, until it gains a conflict.
-    looks_the_same = identity.parameters.is_empty()
-      and @pages.get(identity) is some(joined)
-      and joined.witnesses.size >= 2
-      and (joined.conflict is none) == (page.conflict is none)
-    if not looks_the_same { @changed.add(identity) }
+  for name, change in @all_changes(trial) {
+    @ignored.add(name)
+    @tallies.get_or_insert(name, Tally.new()).adjust(change)
   }
 
+  for identity, page in trial.merged {
+    if not @looks_the_same(identity, page) { @changed.add(identity) }
+  }
+
+  @replace_pages(trial)
+}
+
+// A page that no trial can move looks the same to a new parameter, until it gains a conflict.
+fn Pages.looks_the_same(self, identity: Identity, merged: WitnessedPage) -> Bool {
+  identity.parameters.is_empty()
+    and @pages.get(identity) is some(joined)
+    and joined.witnesses.size >= 2
+    and (joined.conflict is none) == (merged.conflict is none)
+}
+
+// A page that others join keeps the differences that the trial didn't look at. They're moved and
+// not copied, since there may be thousands.
+fn Pages.replace_pages(edit self, take trial: Trial) {
   for identity in trial.replaced {
     var joined = @pages.swap_remove(identity) else panic("the trial is of these pages")
     edit page = trial.merged.get(identity) else continue
@@ -168,10 +189,6 @@ pub fn Pages.adopt(edit self, take trial: Trial) {
   }
 
   for (identity, page) in trial.merged.into_list() { @pages[identity] = page }
-  for name, change in changes {
-    @ignored.add(name)
-    @tallies.get_or_insert(name, Tally.new()).adjust(change)
-  }
 }
 
 // Returns where a parameter with no rule may stand differently than it did before the last call.
