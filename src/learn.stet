@@ -15,18 +15,19 @@ pub data Rejection { site: Text, parameter: Text, reason: Reason }
 // Every parameter of every site has a rule or a rejection. Both are sorted by site and parameter.
 pub data Findings { rules: Rules, rejections: List<Rejection> }
 
-type Verdict = adopted(List<Pair>) | rejected(Reason)
+// Where a parameter stands in a search. A conflict is final, since ignoring more only merges more.
+// An *open* parameter is safe so far, with this many pairs, and may gain some as others are
+// ignored.
+type Status = adopted(List<Pair>) | conflict(Pair) | open(pairs: Size)
 
-// The search of one site. A conflict is final, since ignoring more only merges more. But a
-// parameter with too few pairs is still *open*, and may gain some as others are ignored.
+// One search of one site. When it has ended, every open parameter has too few pairs.
 type Search {
   history: [Observation],
   members: [Size],
   required: RequiredPairs,
   holders: Map<Text, List<Size>>,
   merging: Merging,
-  verdicts: Map<Text, Verdict>,
-  held_back: Set<Text> = Set(),  // those that can't be adopted yet
+  statuses: Map<Text, Status>,  // sorted by parameter
 }
 
 pub fn learn(take history: List<Observation>, required: RequiredPairs) -> Findings {
@@ -36,10 +37,12 @@ pub fn learn(take history: List<Observation>, required: RequiredPairs) -> Findin
 
   var proposal: Proposal = Map(), rejections = List<Rejection>()
   for site, members in members_by_site(history) {
-    for parameter, verdict in search_site(history, members, required) {
-      match verdict {
+    for parameter, status in settle_rivals(history, members, required) {
+      match status {
         :adopted(pairs) => proposal.get_or_insert(site, Map()).set(parameter, pairs)
-        :rejected(reason) => rejections.push(Rejection { site, parameter, reason })
+        :conflict(pair) => rejections.push(Rejection { site, parameter, reason: :conflict(pair) })
+        :open(pairs) =>
+          rejections.push(Rejection { site, parameter, reason: :too_few_pairs(pairs) })
       }
     }
   }
@@ -60,77 +63,56 @@ fn sort_key(seen: Observation) -> (Str, Str, Str) {
   (seen.address.parts.site, seen.address.text, seen.fingerprint)
 }
 
-// Searches again whenever a rival takes over a rule, since other rules may come or go with it.
-fn search_site(
+// Adopts all the rules that it can. Any `favored` parameters get their turn first, so that no other
+// can keep them out.
+fn Search.run(
   history: [Observation],
   members: [Size],
   required: RequiredPairs,
-) -> Map<Text, Verdict> {
-  var search = Search.new(history, members, required)
-  search.adopt_all()
-  var favored: List<Set<Text>> = [search.merging.ignored], outcomes = List<Map<Text, Verdict>>()
-  loop {
-    outcomes.push(search.verdicts)
-    winners = search.winners()
+  favored: Set<Text> = Set(),
+) -> Search {
+  from history, members
 
-    // Mostly it's the last outcome that comes up again. If a winner costs the site other rules, the
-    // comparisons may go round in a circle, and then the most rules win.
-    if favored.find(winners) is some(start) {
-      return outcomes[start..].max_by(verdicts => verdicts.count((_, each) => each is :adopted(_)))
-        else panic("each search has an outcome")
-    }
-
-    search = Search.new(history, members, required)
-    search.held_back = Set.of(search.holders.keys()).difference(winners)
-    search.adopt_all()
-    search.held_back.clear()
-    search.adopt_all()
-    favored.push(winners)
-  }
-}
-
-fn Search.new(history: [Observation], members: [Size], required: RequiredPairs) -> Search {
   holders = holders_by_name(history, members)
-  verdicts = Map.of(holders.keys().sorted(), name => (name, Verdict.rejected(:too_few_pairs(0))))
+  statuses = Map.of(holders.keys().sorted(), name => (name, Status.open(0)))
   merging = Merging.new(history, members)
-  Search { history, members, required, holders, merging, verdicts }
+  var search = Search { history, members, required, holders, merging, statuses }
+  if not favored.is_empty() { search.adopt_all(name => favored.has(name)) }
+  search.adopt_all(_ => true)
+  search
 }
 
 // There may be a round for each parameter, so it only tries again those that the last one touched.
-fn Search.adopt_all(edit self) {
+fn Search.adopt_all(edit self, may_adopt: fn(Str) -> Bool) {
   var names = @open_names()
-  while @adopt_singly(names) or @adopt_together() {
+  while @adopt_singly(names, may_adopt) or @adopt_together(may_adopt) {
     touched = @merging.take_changed().names(@history, @members)
     names = touched.keys().filter(name => @is_open(name)).sorted()
   }
 }
 
-fn Search.is_open(self, name: Str) -> Bool { @verdicts[name] is :rejected(:too_few_pairs(_)) }
+fn Search.is_open(self, name: Str) -> Bool { @statuses[name] is :open(_) }
 
-fn Search.open_names(self) -> List<Text> { @verdicts.keys().filter(name => @is_open(name)) }
+fn Search.open_names(self) -> List<Text> { @statuses.keys().filter(name => @is_open(name)) }
 
-// Tries these open parameters on top of the rules so far, which the first time means alone. Returns
-// whether it adopted any.
-fn Search.adopt_singly(edit self, names: [Text]) -> Bool {
+// Tries these open parameters on top of the rules so far, which the first time means alone. One
+// that it may not adopt stays open, unless it has a conflict. Returns whether it adopted any.
+fn Search.adopt_singly(edit self, names: [Text], may_adopt: fn(Str) -> Bool) -> Bool {
   var supported = List<(Text, List<Pair>)>()
   for name in names {
     match @merging.trial(name, @holders[name]) {
-      :conflict(pair) => @verdicts[name] = :rejected(:conflict(pair))
-      :safe(pairs) if pairs.size < @required or @held_back.has(name) =>
-        @verdicts[name] = :rejected(:too_few_pairs(pairs.size))
-      :safe(pairs) => supported.push((name, pairs))
+      :conflict(pair) => @statuses[name] = :conflict(pair)
+      :safe(pairs) if pairs.size >= @required and may_adopt(name) => supported.push((name, pairs))
+      :safe(pairs) => @statuses[name] = :open(pairs.size)
     }
   }
 
-  // Two that are each safe may not be safe together, and then the better supported one wins.
+  // Two that are each safe may not be safe together. The better supported one gets the rule in this
+  // search, but `settle_rivals` compares them again and may overturn that.
   supported.sort_by(((_, pairs)) => -pairs.size)
   for (name, pairs) in supported {
     conflict = @merging.ignore(name, @holders[name])
-    @verdicts[name] = if conflict is some(pair) {
-      :rejected(:conflict(pair))
-    } else {
-      :adopted(pairs)
-    }
+    @statuses[name] = if conflict is some(pair) { :conflict(pair) } else { :adopted(pairs) }
   }
 
   not supported.is_empty()
@@ -139,9 +121,8 @@ fn Search.adopt_singly(edit self, names: [Text]) -> Bool {
 // Parameters that always change at the same time, as the utm_ tags do, have no pairs one by one. So
 // this tries all the open ones at once, and narrows them down until the rest are both supported and
 // safe. Returns whether it adopted any.
-fn Search.adopt_together(edit self) -> Bool {
-  var names =
-    @open_names().filter(name => @holders[name].size >= @required and not @held_back.has(name))
+fn Search.adopt_together(edit self, may_adopt: fn(Str) -> Bool) -> Bool {
+  var names = @open_names().filter(name => @holders[name].size >= @required and may_adopt(name))
   loop {
     supported = widest_supported(@history, @members, @merging.ignored, names, @required)
     if supported.is_empty() { return false }
@@ -154,7 +135,7 @@ fn Search.adopt_together(edit self) -> Bool {
 
     if names.size == supported.size {
       @merging = attempt
-      for (name, pairs) in supported { @verdicts[name] = :adopted(pairs) }
+      for (name, pairs) in supported { @statuses[name] = :adopted(pairs) }
       return true
     }
   }

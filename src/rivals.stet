@@ -2,6 +2,40 @@
 // has its pairs first, so they're compared again once the site's other rules are known.
 part of learn
 
+// How one search ended, and the parameters that it favored.
+data Outcome { favored: Set<Text>, statuses: Map<Text, Status> }
+
+fn Outcome.rule_count(self) -> Int { @statuses.count((_, status) => status is :adopted(_)) }
+
+// Whenever a rival takes over a rule, other rules may come or go with it. So this searches again,
+// favoring the winners, until it would only repeat a search. Returns the statuses that stand.
+fn settle_rivals(
+  history: [Observation],
+  members: [Size],
+  required: RequiredPairs,
+) -> Map<Text, Status> {
+  var search = Search.run(history, members, required), outcomes = List<Outcome>()
+
+  // The first search favored nothing, and counts as having favored the rules that it found.
+  var favored = search.merging.ignored
+  loop {
+    outcomes.push(Outcome { favored, statuses: search.statuses })
+    winners = search.winners()
+    if final_outcome(outcomes, winners) is some(outcome) { return outcome.statuses }
+
+    search = Search.run(history, members, required, favored: winners)
+    favored = winners
+  }
+}
+
+// Returns none if no search has favored these winners yet. Mostly the last one did, and it stands.
+// But if a winner costs the site other rules, the comparisons may go round in a circle, and then
+// the outcome on it with the most rules stands.
+fn final_outcome(outcomes: [Outcome], winners: Set<Text>) -> read Outcome? {
+  start = try outcomes.find_where(outcome => outcome.favored == winners)
+  outcomes[start..].max_by(outcome => outcome.rule_count())
+}
+
 // Returns the parameters that are ignored once each has given way to any rival that beats it. Every
 // comparison is on top of the winners of those before it.
 fn Search.winners(take self) -> Set<Text> {
@@ -25,8 +59,8 @@ fn Search.winners(take self) -> Set<Text> {
 // rejected them depends on it.
 fn Search.rivals(self) -> Map<Text, List<Text>> {
   var rivals = Map<Text, List<Text>>()
-  for name, verdict in @verdicts {
-    :rejected(:conflict(pair)) = verdict else continue
+  for name, status in @statuses {
+    :conflict(pair) = status else continue
     for other, _ in holders_by_name(@history, [pair.first, pair.second]) {
       if @merging.ignored.has(other) and @depends_on(pair, name, other) {
         rivals.get_or_insert(other, []).push(name)
