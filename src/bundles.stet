@@ -3,8 +3,8 @@
 // a bundle has none without the rest. Most parameters are in a bundle of their own.
 import ./address { Observation }
 import ./evidence { holders_by_name }
-import ./narrowing { widest_supported }
 import ./rules { RequiredPairs }
+import ./support { group_copies, widest_supported }
 
 // `holders` are the members that have any of these parameters.
 pub data Bundle { names: List<Text>, holders: List<Size> }
@@ -40,21 +40,16 @@ fn find_changes(
   names: [Text],
 ) -> Map<Text, List<(Size, Size)>> {
   var changes = Map.of(names, name => (name, List<(Size, Size)>()))
-  for _, alike in members.group_by(
-    at => (
-      history[at].address.identity(name => firm.has(name) or changes.has(name)),
-      history[at].fingerprint,
-    )
-  ) {
-    if alike.size < 2 { continue }
+  for _, copies in group_copies(history, members, name => firm.has(name) or changes.has(name)) {
+    if copies.size < 2 { continue }
 
     // Only the parameters of the plainest address need a look at all the others.
     plainest =
-      alike.min_by(at => history[at].address.parts.parameters.size) else panic("it has addresses")
-    for name, holders in holders_by_name(history, alike) {
+      copies.min_by(at => history[at].address.parts.parameters.size) else panic("it has addresses")
+    for name, holders in holders_by_name(history, copies) {
       edit found = changes.get(name) else continue
       usual = history[plainest].address.values_of(name)
-      compared = if usual.is_empty() { holders[..] } else { alike[..] }
+      compared = if usual.is_empty() { holders[..] } else { copies[..] }
       for values, same in compared.group_by(at => history[at].address.values_of(name)) {
         if values != usual { found.extend(same.map(at => (at, same[0]))) }
       }

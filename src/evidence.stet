@@ -61,40 +61,3 @@ pub fn find_differences(
     (copy name, try find_pair(history, holders + partners, name))
   })
 }
-
-// Returns the supporting pairs that each parameter would have if all those that `is_ignored`
-// accepts were ignored at once. It pays no attention to conflicts.
-fn joint_support(
-  history: [Observation],
-  members: [Size],
-  is_ignored: fn(Str) -> Bool,
-) -> Map<Text, List<Pair>> {
-  var support = Map<Text, List<Pair>>()
-  for _, alike in members.group_by(
-    at => (history[at].address.identity(is_ignored), history[at].fingerprint)
-  ) {
-    for (name, pair) in find_differences(history, alike, is_ignored) {
-      support.get_or_insert(name, []).push(pair)
-    }
-  }
-
-  for _, edit pairs in support { pairs = one_per_document(history, pairs) }
-  support
-}
-
-// Returns those of `names` that have enough pairs when all are ignored too, the best supported
-// first.
-pub fn supported_together(
-  history: [Observation],
-  members: [Size],
-  ignored: Set<Text>,
-  names: [Text],
-  required: Int,
-) -> List<(Text, List<Pair>)> {
-  tried = Set.of(names)
-  support = joint_support(history, members, name => tried.has(name) or ignored.has(name))
-  var supported = support.into_list()
-  supported.retain(((name, pairs)) => tried.has(name) and pairs.size >= required)
-  supported.sort_by(((name, pairs)) => (-pairs.size, name[..]))
-  supported
-}

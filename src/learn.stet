@@ -4,8 +4,8 @@ part rivals
 import ./address { Observation }
 import ./evidence { holders_by_name }
 import ./merging { Merging }
-import ./narrowing { widest_supported }
 import ./rules { Pair, Proposal, RequiredPairs, Rules }
+import ./support { widest_supported }
 
 // Why a parameter can't be ignored on top of its site's rules.
 pub type Reason = conflict(Pair) | too_few_pairs(Size)

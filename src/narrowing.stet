@@ -2,8 +2,7 @@
 // neighbors short, as along a feed's timestamps, so it looks only at the addresses that have it.
 import random
 import ./address { Observation }
-import ./evidence { find_differences, holders_by_name, supported_together }
-import ./rules { Pair, RequiredPairs }
+import ./evidence { find_differences, holders_by_name }
 import ./tally { Tally, Threshold, add_count }
 
 pub type Narrowing {
@@ -27,35 +26,6 @@ type SampledPage {
   other_addresses: Int = 0,
   other_documents: Int = 0,
   other_values: Map<Text, Int> = Map(),  // by parameter, with no zeros
-}
-
-// Returns the most of `names` that all have enough pairs when they're ignored too, the best
-// supported first. It pays no attention to conflicts.
-pub fn widest_supported(
-  history: [Observation],
-  members: [Size],
-  ignored: Set<Text>,
-  names: [Text],
-  required: RequiredPairs,
-) -> List<(Text, List<Pair>)> {
-  if names.is_empty() { return [] }
-  supported = supported_together(history, members, ignored, names, required)
-  if supported.is_empty() or supported.size == names.size { return supported }
-
-  // Some of their pairs may have depended on the names that fell short.
-  group = Set.of(supported.map(((name, _)) => name))
-  documents = members
-    .group_by(
-      at => (
-        history[at].address.identity(name => group.has(name) or ignored.has(name)),
-        history[at].fingerprint,
-      )
-    )
-    .values()
-  var narrowing = Narrowing.new(history, documents, ignored, group, Threshold { required })
-  while not narrowing.short.is_empty() { narrowing.drop(narrowing.short.keys()) }
-  left = group.keys().filter(name => narrowing.ignored.has(name))
-  supported_together(history, members, ignored, left, required)
 }
 
 // The members of each of `pages` have to merge when `firm` and `group` are ignored.
