@@ -23,8 +23,8 @@ pub fn find_bundles(
   names = widest_supported(history, members, firm, open, required).map(((name, _)) => name)
   if names.is_empty() { return [] }
 
-  changes = find_changes(history, members, firm, names)
-  names.group_by(name => changes[name]).map((_, together) => Bundle {
+  divisions = find_divisions(history, members, firm, names)
+  names.group_by(name => divisions[name]).map((_, together) => Bundle {
     names: together,
     holders: Set.of(together.flat_map(name => holders[name])).into_list(),
   })
@@ -33,21 +33,21 @@ pub fn find_bundles(
 // Says how each parameter divides up each document's addresses. For each address whose values
 // aren't those of the document's plainest one, it gives that address and the first with the same
 // values.
-fn find_changes(
+fn find_divisions(
   history: [Observation],
   members: [Size],
   firm: Set<Text>,
   names: [Text],
 ) -> Map<Text, List<(Size, Size)>> {
-  var changes = Map.of(names, name => (name, List<(Size, Size)>()))
-  for _, copies in group_copies(history, members, name => firm.has(name) or changes.has(name)) {
+  var divisions = Map.of(names, name => (name, List<(Size, Size)>()))
+  for _, copies in group_copies(history, members, name => firm.has(name) or divisions.has(name)) {
     if copies.size < 2 { continue }
 
     // Only the parameters of the plainest address need a look at all the others.
     plainest =
       copies.min_by(at => history[at].address.parts.parameters.size) else panic("it has addresses")
     for name, holders in holders_by_name(history, copies) {
-      edit found = changes.get(name) else continue
+      edit found = divisions.get(name) else continue
       usual = history[plainest].address.values_of(name)
       compared = if usual.is_empty() { holders[..] } else { copies[..] }
       for values, same in compared.group_by(at => history[at].address.values_of(name)) {
@@ -56,5 +56,5 @@ fn find_changes(
     }
   }
 
-  changes
+  divisions
 }

@@ -86,7 +86,7 @@ fn Search.run(
 fn Search.adopt_all(edit self, may_adopt: fn(Str) -> Bool) {
   var names = @open_names()
   while @adopt_singly(names, may_adopt) or @adopt_together(may_adopt) {
-    touched = @merging.take_changed().names(@history, @members)
+    touched = @merging.take_touched().names(@history, @members)
     names = touched.keys().filter(name => @is_open(name)).sorted()
   }
 }

@@ -1,16 +1,16 @@
 // One site's observations, grouped by the parameters that are ignored so far. Trying one more looks
 // only at the addresses that have it, so a site may have any number of rare parameters.
 import ./address { Identity, Observation }
-import ./changed { Changed }
 import ./evidence { find_conflict, find_pair, one_per_document }
 import ./rules { Pair }
+import ./touched { Touched }
 
 // No group has a conflict, so each is all one document or all one address.
 pub type Merging {
   history: [Observation],
   pub readonly ignored: Set<Text>,
   groups: Map<Identity, Set<Size>>,
-  changed: Changed = Changed.new(),
+  touched: Touched = Touched.new(),
 }
 
 pub type Trial = conflict(Pair) | safe(List<Pair>)
@@ -49,7 +49,7 @@ pub fn Merging.ignore(edit self, name: Str, holders: [Size]) -> Pair? {
     edit group = @groups.get_or_insert(identity, Set())
 
     // A trial sees only two of a group, unless it moves the group.
-    if group.size < 2 or not identity.parameters.is_empty() { @changed.add(identity) }
+    if group.size < 2 or not identity.parameters.is_empty() { @touched.add(identity) }
     group.extend(arrivals)
   }
 
@@ -58,7 +58,7 @@ pub fn Merging.ignore(edit self, name: Str, holders: [Size]) -> Pair? {
 }
 
 // Returns where a trial may go differently than it did before the last call.
-pub fn Merging.take_changed(edit self) -> Changed { replace(edit @changed, Changed.new()) }
+pub fn Merging.take_touched(edit self) -> Touched { replace(edit @touched, Touched.new()) }
 
 // Stops ignoring this parameter, which can't make a conflict.
 pub fn Merging.heed(edit self, name: Str, holders: [Size]) {

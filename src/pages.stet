@@ -1,10 +1,10 @@
 // One site's observations, grouped into pages by its firm rules and its soft rules so far. Trying
 // more looks only at the addresses that have them, and at a few of each page that those would join.
 import ./address { Identity, Observation }
-import ./changed { Changed }
 import ./evidence { find_conflict, find_differences, one_per_document }
 import ./rules { Pair, SoftRule }
 import ./tally { Standing, Tally }
+import ./touched { Touched }
 
 // Four of a page's observations show any conflict or new difference with another page's. The rest
 // only give a wider choice of pairs, and all of them would be thousands on a page of timestamps.
@@ -15,7 +15,7 @@ pub type Pages {
   pub readonly ignored: Set<Text>,  // the parameters with a rule of either kind
   pages: Map<Identity, WitnessedPage>,
   tallies: Map<Text, Tally>,  // one for each soft rule
-  changed: Changed = Changed.new(),
+  touched: Touched = Touched.new(),
 }
 
 // A page that only ever grows, so a few of its observations, its *witnesses*, can stand for it.
@@ -27,12 +27,12 @@ type WitnessedPage {
   differences: Map<Text, Pair> = Map(),  // the soft rules' parameters that differ on it
 }
 
-// What would come of ignoring some more parameters.
+// What would come of ignoring some more parameters. The `merged` pages have only the differences
+// that their witnesses show, and the `adjustments` are for the parameters of those.
 pub type Trial {
   replaced: Set<Identity> = Set(),
-  // with only the differences that their witnesses show
   merged: Map<Identity, WitnessedPage> = Map(),
-  changes: Map<Text, Tally>,  // for the parameters of those differences
+  adjustments: Map<Text, Tally>,
 }
 
 // No two of `members` may have both the same address and the same fingerprint, and the firm rules
@@ -77,7 +77,7 @@ fn WitnessedPage.all_witnesses(self) -> List<Size> {
 // `holders` are the members that have any of these parameters.
 pub fn Pages.trial(self, names: [Text], holders: [Size]) -> Trial {
   tried = Set.of(names)
-  var trial = Trial { changes: Map.of(names, name => (name, Tally.new())) }
+  var trial = Trial { adjustments: Map.of(names, name => (name, Tally.new())) }
   for identity, arrivals in holders.group_by(
     at => @history[at].address.identity(name => tried.has(name) or @ignored.has(name))
   ) {
@@ -92,15 +92,15 @@ pub fn Pages.trial(self, names: [Text], holders: [Size]) -> Trial {
       part = @history[at].address.identity(name => @ignored.has(name))
       if @pages.get(part) is some(page) and trial.replaced.add(part) {
         members.extend(page.all_witnesses())
-        for name, _ in page.differences { count(edit trial.changes, @history, page, name, -1) }
+        for name, _ in page.differences { count(edit trial.adjustments, @history, page, name, -1) }
       }
     }
 
     page = WitnessedPage.new(@history, members, name => tried.has(name) or @tallies.has(name))
     for name, _ in page.differences {
-      count(edit trial.changes, @history, page, name, 1)
+      count(edit trial.adjustments, @history, page, name, 1)
       if @pages.get(identity) is some(joined) and joined.differences.has(name) {
-        count(edit trial.changes, @history, joined, name, -1)
+        count(edit trial.adjustments, @history, joined, name, -1)
       }
     }
 
@@ -112,44 +112,44 @@ pub fn Pages.trial(self, names: [Text], holders: [Size]) -> Trial {
 
 // Counts a page in or out of the tally of a parameter that differs on it.
 fn count(
-  edit changes: Map<Text, Tally>,
+  edit adjustments: Map<Text, Tally>,
   history: [Observation],
   page: WitnessedPage,
   name: Str,
   times: Int,
 ) {
-  edit change = changes.get_or_insert(name, Tally.new())
-  change.count_page(history[page.witnesses[0]].fingerprint, page.conflict is not none, times)
+  edit adjustment = adjustments.get_or_insert(name, Tally.new())
+  adjustment.count_page(history[page.witnesses[0]].fingerprint, page.conflict is not none, times)
 }
 
-// A page that becomes an exception changes the tallies of all its differences. They may be many, so
+// A page that becomes an exception affects the tallies of all its differences. They may be many, so
 // a trial leaves them until here.
-fn Pages.all_changes(self, trial: Trial) -> Map<Text, Tally> {
-  var changes = copy trial.changes
+fn Pages.all_adjustments(self, trial: Trial) -> Map<Text, Tally> {
+  var adjustments = copy trial.adjustments
   for identity, page in trial.merged {
     joined = @pages.get(identity) else continue
     if page.conflict is none or joined.conflict is not none { continue }
     for name, _ in joined.differences {
       if page.differences.has(name) { continue }
-      count(edit changes, @history, joined, name, -1)
-      count(edit changes, @history, page, name, 1)
+      count(edit adjustments, @history, joined, name, -1)
+      count(edit adjustments, @history, page, name, 1)
     }
   }
 
-  changes
+  adjustments
 }
 
 // Returns how one of the parameters that were tried would stand.
-pub fn Trial.standing(self, name: Str) -> Standing { @changes[name].standing() }
+pub fn Trial.standing(self, name: Str) -> Standing { @adjustments[name].standing() }
 
-// Returns how each rule that the trial adds or changes would stand after it.
+// Returns how each rule that the trial adds or affects would stand after it.
 pub fn Pages.standings(self, trial: Trial) -> Map<Text, Standing> {
   var standings = Map<Text, Standing>()
-  for name, change in @all_changes(trial) {
+  for name, adjustment in @all_adjustments(trial) {
     standings[name] = if @tallies.get(name) is some(tally) {
-      tally.standing_after(change)
+      tally.standing_after(adjustment)
     } else {
-      change.standing()
+      adjustment.standing()
     }
   }
 
@@ -158,13 +158,13 @@ pub fn Pages.standings(self, trial: Trial) -> Map<Text, Standing> {
 
 // The trial has to be of the pages as they are now.
 pub fn Pages.adopt(edit self, take trial: Trial) {
-  for name, change in @all_changes(trial) {
+  for name, adjustment in @all_adjustments(trial) {
     @ignored.add(name)
-    @tallies.get_or_insert(name, Tally.new()).adjust(change)
+    @tallies.get_or_insert(name, Tally.new()).adjust(adjustment)
   }
 
   for identity, page in trial.merged {
-    if not @looks_the_same(identity, page) { @changed.add(identity) }
+    if not @looks_the_same(identity, page) { @touched.add(identity) }
   }
 
   @replace_pages(trial)
@@ -192,7 +192,7 @@ fn Pages.replace_pages(edit self, take trial: Trial) {
 }
 
 // Returns where a parameter with no rule may stand differently than it did before the last call.
-pub fn Pages.take_changed(edit self) -> Changed { replace(edit @changed, Changed.new()) }
+pub fn Pages.take_touched(edit self) -> Touched { replace(edit @touched, Touched.new()) }
 
 // Returns the soft rules, sorted by parameter.
 pub fn Pages.soft_rules(self) -> Map<Text, SoftRule> {

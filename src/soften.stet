@@ -16,7 +16,7 @@ type Search {
   threshold: Threshold,
   open: List<Bundle>,  // those with no rules yet, the best supported first
   pages: Pages,
-  lacking: Set<Text> = Set(),  // those that fell short, on pages that haven't changed since
+  lacking: Set<Text> = Set(),  // those that fell short, on pages that no round has touched since
 }
 
 pub fn soften(take findings: Findings, pairs_per_exception: RequiredPairs) -> Findings {
@@ -62,7 +62,7 @@ fn Search.qualifies(self, bundle: Bundle, trial: Trial) -> Bool {
 
 // Tries each open bundle on top of the rules so far. Returns whether it adopted any.
 fn Search.adopt_singly(edit self) -> Bool {
-  for name in @pages.take_changed().names(@history, @members) { @lacking.swap_remove(name) }
+  for name in @pages.take_touched().names(@history, @members) { @lacking.swap_remove(name) }
 
   var qualified = List<(Bundle, Int)>()
   for bundle in @open {

@@ -1,17 +1,17 @@
-// Remembers where a round of a search changed something, so that the next tries only the parameters
+// Remembers the pages that a round of a search touched, so that the next tries only the parameters
 // that are found there. A feed's timestamps may need a round each.
 import ./address { Identity, Observation }
 
 // An address can come to have an identity only if it has the same base, and each of its parameters.
-pub type Changed {
+pub type Touched {
   bases: Set<Text> = Set(),
   bare_bases: Set<Text> = Set(),  // of the identities with no parameters
   pieces: Set<Text> = Set(),      // the first parameter of each of the others, as it's written
 }
 
-pub fn Changed.new() -> Changed { Changed {} }
+pub fn Touched.new() -> Touched { Touched {} }
 
-pub fn Changed.add(edit self, identity: Identity) {
+pub fn Touched.add(edit self, identity: Identity) {
   @bases.add(identity.base)
   if identity.parameters.first() is some(piece) {
     @pieces.add(piece)
@@ -22,7 +22,7 @@ pub fn Changed.add(edit self, identity: Identity) {
 
 // Returns the parameters of the members that may come to have one of those identities. The members
 // have to be sorted by address.
-pub fn Changed.names(self, history: [Observation], members: [Size]) -> Set<Text> {
+pub fn Touched.names(self, history: [Observation], members: [Size]) -> Set<Text> {
   var names = Set<Text>()
   for base in @bases {
     start = "{base}?"
