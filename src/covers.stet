@@ -16,7 +16,7 @@ pub spec fn covers(exception: Identity, page: Identity) -> Bool {
 
 pub spec fn is_covered(rules: Rules, page: Identity) -> Bool {
   any exception: Identity {
-    is_exception(rules.by_site, rules.soft, rules.history, exception) and covers(exception, page)
+    is_exception(rules.firm, rules.soft, rules.history, exception) and covers(exception, page)
   }
 }
 
@@ -34,11 +34,10 @@ pub proof fn no_soft_rule_gets_past_an_exception(
   a: Address,
   b: Address,
 ) {
-  require is_exception(rules.by_site, rules.soft, rules.history, exception)
-  require covers(exception, page_of(rules.by_site, rules.soft, a))
+  require is_exception(rules.firm, rules.soft, rules.history, exception)
+  require covers(exception, page_of(rules.firm, rules.soft, a))
   claim if rules.identity(a) == rules.identity(b) {
-    firm_identity(rules.by_site, a).without_anchor()
-      == firm_identity(rules.by_site, b).without_anchor()
+    firm_identity(rules.firm, a).without_anchor() == firm_identity(rules.firm, b).without_anchor()
   }
 
   if rules.ignores_fragments() {
@@ -73,7 +72,7 @@ proof fn covers_are_found(rules: Rules, page: Identity) {
   claim rules.has_cover(page) == is_covered(rules, page)
 
   prove every exception: Identity {
-    is_exception(rules.by_site, rules.soft, rules.history, exception)
+    is_exception(rules.firm, rules.soft, rules.history, exception)
       == rules.soft.exceptions.has(exception)
   }
 

@@ -8,7 +8,7 @@ pub data FragmentConflicts { under_all_rules: Set<Identity>, under_firm_rules: S
 // Two different observed addresses with different fingerprints are on this page, apart from their
 // anchors.
 pub spec fn has_fragment_conflict(
-  by_site: Proposal,
+  firm: FirmRules,
   soft: SoftRules,
   history: [Observation],
   page: Identity,
@@ -17,20 +17,20 @@ pub spec fn has_fragment_conflict(
     any b in history {
       a.address.text != b.address.text
         and a.fingerprint != b.fingerprint
-        and page_of(by_site, soft, a.address).without_anchor() == page
-        and page_of(by_site, soft, b.address).without_anchor() == page
+        and page_of(firm, soft, a.address).without_anchor() == page
+        and page_of(firm, soft, b.address).without_anchor() == page
     }
   }
 }
 
 pub spec fn are_fragment_conflicts(
   pages: Set<Identity>,
-  by_site: Proposal,
+  firm: FirmRules,
   soft: SoftRules,
   history: [Observation],
 ) -> Bool {
   every page: Identity {
-    pages.has(page) == has_fragment_conflict(by_site, soft, history, page)
+    pages.has(page) == has_fragment_conflict(firm, soft, history, page)
   }
 }
 
@@ -40,8 +40,8 @@ pub fn Rules.ignoring_fragments(take self) -> Rules {
   claim result.ignores_fragments()
 
   conflicts = FragmentConflicts {
-    under_all_rules: find_fragment_conflicts(@by_site, @soft, @history),
-    under_firm_rules: find_fragment_conflicts(@by_site, no_soft_rules, @history),
+    under_all_rules: find_fragment_conflicts(@firm, @soft, @history),
+    under_firm_rules: find_fragment_conflicts(@firm, no_soft_rules, @history),
   }
 
   Rules { ..self, fragment_conflicts: conflicts }
@@ -56,22 +56,22 @@ pub proof fn observed_documents_stay_apart(rules: Rules, a: Observation, b: Obse
   claim rules.identity(a.address) != rules.identity(b.address)
 
   if rules.ignores_fragments() {
-    spec page = page_of(rules.by_site, rules.soft, a.address).without_anchor()
-    prove if page == page_of(rules.by_site, rules.soft, b.address).without_anchor() {
-      has_fragment_conflict(rules.by_site, rules.soft, rules.history, page)
+    spec page = page_of(rules.firm, rules.soft, a.address).without_anchor()
+    prove if page == page_of(rules.firm, rules.soft, b.address).without_anchor() {
+      has_fragment_conflict(rules.firm, rules.soft, rules.history, page)
     }
 
-    identity_stays_on_the_page(rules.by_site, no_soft_rules, a.address)
-    identity_stays_on_the_page(rules.by_site, no_soft_rules, b.address)
+    identity_stays_on_the_page(rules.firm, no_soft_rules, a.address)
+    identity_stays_on_the_page(rules.firm, no_soft_rules, b.address)
 
-    prove identity_under(rules.by_site, rules.soft, a.address)
-      != identity_under(rules.by_site, rules.soft, b.address)
+    prove identity_under(rules.firm, rules.soft, a.address)
+      != identity_under(rules.firm, rules.soft, b.address)
     fragments_count_only_in_conflicts(rules, a.address, b.address)
   } else {
-    identity_stays_on_the_page(rules.by_site, rules.soft, a.address)
-    identity_stays_on_the_page(rules.by_site, rules.soft, b.address)
-    prove identity_under(rules.by_site, rules.soft, a.address)
-      != identity_under(rules.by_site, rules.soft, b.address)
+    identity_stays_on_the_page(rules.firm, rules.soft, a.address)
+    identity_stays_on_the_page(rules.firm, rules.soft, b.address)
+    prove identity_under(rules.firm, rules.soft, a.address)
+      != identity_under(rules.firm, rules.soft, b.address)
   }
 }
 
@@ -84,61 +84,60 @@ pub proof fn routes_stay_apart(rules: Rules, a: Address, b: Address) {
 pub proof fn fragments_count_only_in_conflicts(rules: Rules, a: Address, b: Address) {
   require rules.ignores_fragments()
 
-  spec page = page_of(rules.by_site, rules.soft, a).without_anchor()
-  spec firm_page = firm_identity(rules.by_site, a).without_anchor()
-  spec other = page_of(rules.by_site, rules.soft, b).without_anchor()
+  spec page = page_of(rules.firm, rules.soft, a).without_anchor()
+  spec firm_page = firm_identity(rules.firm, a).without_anchor()
+  spec other = page_of(rules.firm, rules.soft, b).without_anchor()
   claim if rules.identity(a) == rules.identity(b) { page == other }
   claim (rules.identity(a) == rules.identity(b))
-    == if not has_fragment_conflict(rules.by_site, rules.soft, rules.history, page)
+    == if not has_fragment_conflict(rules.firm, rules.soft, rules.history, page)
         and not is_covered(rules, page) {
           page == other
-        } else if not has_fragment_conflict(
-          rules.by_site, no_soft_rules, rules.history, firm_page,
-        ) {
-          firm_page == firm_identity(rules.by_site, b).without_anchor()
+        } else if not has_fragment_conflict(rules.firm, no_soft_rules, rules.history, firm_page) {
+          firm_page == firm_identity(rules.firm, b).without_anchor()
         } else {
-          firm_identity(rules.by_site, a) == firm_identity(rules.by_site, b)
+          firm_identity(rules.firm, a) == firm_identity(rules.firm, b)
         }
 
   covers_are_found(rules, page)
-  identity_stays_on_the_page(rules.by_site, rules.soft, a)
-  identity_stays_on_the_page(rules.by_site, rules.soft, b)
+  identity_stays_on_the_page(rules.firm, rules.soft, a)
+  identity_stays_on_the_page(rules.firm, rules.soft, b)
   prove if rules.identity(a) == rules.identity(b) { page == other }
-  firm_rules_stay_on_the_page(rules.by_site, rules.soft, a, b)
+  firm_rules_stay_on_the_page(rules.firm, rules.soft, a, b)
 }
 
 // With fragments ignored or not, what merges without soft rules also merges with them.
-pub proof fn softening_parts_nothing(firm: Rules, softened: Rules, a: Address, b: Address) {
-  require firm.soft.by_site.is_empty() and identical(firm.by_site, softened.by_site)
-  require firm.ignores_fragments() == softened.ignores_fragments()
-  require if firm.ignores_fragments() { firm.history == softened.history }
-  claim if firm.identity(a) == firm.identity(b) { softened.identity(a) == softened.identity(b) }
+pub proof fn softening_parts_nothing(unsoftened: Rules, softened: Rules, a: Address, b: Address) {
+  require unsoftened.soft.by_site.is_empty() and identical(unsoftened.firm, softened.firm)
+  require unsoftened.ignores_fragments() == softened.ignores_fragments()
+  require if unsoftened.ignores_fragments() { unsoftened.history == softened.history }
+  claim if unsoftened.identity(a) == unsoftened.identity(b) {
+    softened.identity(a) == softened.identity(b)
+  }
 
-  if firm.ignores_fragments() {
-    spec firm_page = firm_identity(firm.by_site, a).without_anchor()
-    prove every seen in firm.history {
-      page_of(firm.by_site, firm.soft, seen.address)
-        == page_of(firm.by_site, no_soft_rules, seen.address)
+  if unsoftened.ignores_fragments() {
+    spec firm_page = firm_identity(unsoftened.firm, a).without_anchor()
+    prove every seen in unsoftened.history {
+      page_of(unsoftened.firm, unsoftened.soft, seen.address)
+        == page_of(unsoftened.firm, no_soft_rules, seen.address)
     }
 
-    prove page_of(firm.by_site, firm.soft, a).without_anchor() == firm_page
-    prove page_of(firm.by_site, firm.soft, b) == firm_identity(firm.by_site, b)
-    fragments_count_only_in_conflicts(firm, a, b)
+    prove page_of(unsoftened.firm, unsoftened.soft, a).without_anchor() == firm_page
+    prove page_of(unsoftened.firm, unsoftened.soft, b) == firm_identity(unsoftened.firm, b)
+    fragments_count_only_in_conflicts(unsoftened, a, b)
     fragments_count_only_in_conflicts(softened, a, b)
-    firm_rules_stay_on_the_page(softened.by_site, softened.soft, a, b)
+    firm_rules_stay_on_the_page(softened.firm, softened.soft, a, b)
   } else {
     soft_rules_only_merge_more(softened, a, b)
   }
 }
 
-proof fn firm_rules_stay_on_the_page(by_site: Proposal, soft: SoftRules, a: Address, b: Address) {
-  claim if firm_identity(by_site, a).without_anchor()
-      == firm_identity(by_site, b).without_anchor() {
-    page_of(by_site, soft, a).without_anchor() == page_of(by_site, soft, b).without_anchor()
+proof fn firm_rules_stay_on_the_page(firm: FirmRules, soft: SoftRules, a: Address, b: Address) {
+  claim if firm_identity(firm, a).without_anchor() == firm_identity(firm, b).without_anchor() {
+    page_of(firm, soft, a).without_anchor() == page_of(firm, soft, b).without_anchor()
   }
 
-  identity_stays_on_the_page(by_site, soft, a)
-  identity_stays_on_the_page(by_site, soft, b)
+  identity_stays_on_the_page(firm, soft, a)
+  identity_stays_on_the_page(firm, soft, b)
 }
 
 // A conflict or an exception stops the soft rules first, since they may not part what would merge
@@ -148,25 +147,25 @@ fn Rules.identity_ignoring_fragment(
   conflicts: FragmentConflicts,
   address: Address,
 ) -> Identity {
-  page = page_of(@by_site, @soft, address).without_anchor()
+  page = page_of(@firm, @soft, address).without_anchor()
   if not conflicts.under_all_rules.has(page) and not @has_cover(page) { return page }
 
-  firm = firm_identity(@by_site, address)
-  firm_page = firm.without_anchor()
-  if conflicts.under_firm_rules.has(firm_page) { firm } else { firm_page }
+  with_anchor = firm_identity(@firm, address)
+  firm_page = with_anchor.without_anchor()
+  if conflicts.under_firm_rules.has(firm_page) { with_anchor } else { firm_page }
 }
 
 fn find_fragment_conflicts(
-  by_site: Proposal,
+  firm: FirmRules,
   soft: SoftRules,
   history: [Observation],
 ) -> Set<Identity> {
-  claim are_fragment_conflicts(result, by_site, soft, history)
+  claim are_fragment_conflicts(result, firm, soft, history)
 
   var by_page = Map<Identity, Merged>(), conflicts = Set<Identity>()
   for position, seen in history {
     invariant every earlier in history[..position] {
-      page = page_of(by_site, soft, earlier.address).without_anchor()
+      page = page_of(firm, soft, earlier.address).without_anchor()
       by_page.get(page) is some(merged)
         and merged.first < history.size
         and (merged.has_other_address or history[merged.first].address.text == earlier.address.text)
@@ -176,14 +175,14 @@ fn find_fragment_conflicts(
 
     invariant every page, merged in by_page {
       merged.first < history.size
-        and page_of(by_site, soft, history[merged.first].address).without_anchor() == page
+        and page_of(firm, soft, history[merged.first].address).without_anchor() == page
         and (not merged.has_conflict() or conflicts.has(page))
     }
 
     invariant every page, merged in by_page {
       if merged.has_other_address {
         any other in history {
-          page_of(by_site, soft, other.address).without_anchor() == page
+          page_of(firm, soft, other.address).without_anchor() == page
             and other.address.text != history[merged.first].address.text
         }
       }
@@ -192,15 +191,15 @@ fn find_fragment_conflicts(
     invariant every page, merged in by_page {
       if merged.has_other_fingerprint {
         any other in history {
-          page_of(by_site, soft, other.address).without_anchor() == page
+          page_of(firm, soft, other.address).without_anchor() == page
             and other.fingerprint != history[merged.first].fingerprint
         }
       }
     }
 
-    invariant every page in conflicts { has_fragment_conflict(by_site, soft, history, page) }
+    invariant every page in conflicts { has_fragment_conflict(firm, soft, history, page) }
 
-    page = page_of(by_site, soft, seen.address).without_anchor()
+    page = page_of(firm, soft, seen.address).without_anchor()
     edit merged = by_page.get_or_insert(page, Merged { first: position })
     merged.add(history, seen)
     if merged.has_conflict() { conflicts.add(page) }

@@ -4,7 +4,7 @@ part rivals
 import ./address { Observation }
 import ./evidence { holders_by_name }
 import ./merging { Merging }
-import ./rules { Pair, Proposal, RequiredPairs, Rules }
+import ./rules { FirmRules, Pair, RequiredPairs, Rules }
 import ./support { widest_supported }
 
 // Why a parameter can't be ignored on top of its site's rules.
@@ -35,7 +35,7 @@ pub fn learn(take history: List<Observation>, required: RequiredPairs) -> Findin
   claim result.rules.soft.pairs_per_exception is none and result.rules.soft.by_site.is_empty()
   claim not result.rules.ignores_fragments()
 
-  var proposal: Proposal = Map(), rejections = List<Rejection>()
+  var proposal: FirmRules = Map(), rejections = List<Rejection>()
   for site, members in members_by_site(history) {
     for parameter, status in settle_rivals(history, members, required) {
       match status {

@@ -6,7 +6,7 @@ import ./samples { history_of, numbered, visited_twice }
 fn verdicts(rows: [Text], required: RequiredPairs = 1) -> Text {
   findings = learn(history_of(rows.map(row => "http://a/{row}")), required)
   var lines = List<Text>()
-  for _, rules in findings.rules.by_site {
+  for _, rules in findings.rules.firm {
     for name, pairs in rules { lines.push("{name} ignored on {pairs.size}") }
   }
 
@@ -58,7 +58,7 @@ test "a document counts once on top of other rules, and again for each parameter
 
 test "a document counts again on another site" {
   rows = ["a", "b"].flat_map(host => ["http://{host}/?s=1,f", "http://{host}/?s=2,f"])
-  expect learn(history_of(rows), 1).rules.by_site.keys() == ["http://a", "http://b"]
+  expect learn(history_of(rows), 1).rules.firm.keys() == ["http://a", "http://b"]
 }
 
 test "an error page that has been counted can still be in a conflict" {
@@ -147,7 +147,7 @@ test "each site is judged on its own evidence" {
     "http://c/?s=3,f",
   ]
   findings = learn(history_of(rows), 1)
-  expect findings.rules.by_site.keys() == ["http://a"]
+  expect findings.rules.firm.keys() == ["http://a"]
   expect findings.rejections == [
     Rejection { site: "http://b", parameter: "s", reason: :conflict(Pair { first: 0, second: 1 }) },
     Rejection { site: "http://c", parameter: "s", reason: :too_few_pairs(0) },
@@ -224,7 +224,7 @@ test "no rule keeps out a rival that beats it on top of the site's other rules" 
   required: Required,
 ) {
   site = Rivalries(seed)
-  ignored = learn(history_of(site.rows()), required).rules.by_site.get("http://a") else return
+  ignored = learn(history_of(site.rows()), required).rules.firm.get("http://a") else return
   for (winner, loser) in site.rivals + site.rivals.map(((one, other)) => (other, one)) {
     instead = ignored.keys().filter(name => name != winner) + [loser]
     if ignored.has(winner) and instead.all(name => site.pairs(name, instead) >= required) {

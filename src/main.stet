@@ -110,7 +110,7 @@ fn save_report(file: cli.File, findings: Findings, removed: [Removal]) {
 }
 
 fn summary(findings: Findings, pruned: Pruned) -> Text {
-  rule_count = findings.rules.by_site.map((_, rules) => rules.size).sum()
+  rule_count = findings.rules.firm.map((_, rules) => rules.size).sum()
   var adopted = rule_count.with_noun("rule", "rules")
   soft = findings.rules.soft
   if soft.pairs_per_exception is not none {
@@ -134,10 +134,7 @@ fn run(options: Options) -> Text {
       and any read_history_file(file) returned history {
         file == options.history
           and findings.rules.history == history
-          and identical(
-            findings.rules.by_site,
-            learn.learn(history, options.min_pairs).rules.by_site,
-          )
+          and identical(findings.rules.firm, learn.learn(history, options.min_pairs).rules.firm)
       }
       and any read_list_file(file) returned list {
         collected = if options.skip_collected { findings.rules.history[..] } else { [] }

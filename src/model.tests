@@ -102,9 +102,7 @@ pub fn learn_from(visits: [Visit], required: Required) -> Findings {
 }
 
 pub fn ignored_on(findings: Findings, site: Site) -> List<Name> {
-  Name.all.filter(
-    name => findings.rules.by_site.get(site.key) is some(rules) and rules.has(name.key)
-  )
+  Name.all.filter(name => findings.rules.firm.get(site.key) is some(rules) and rules.has(name.key))
 }
 
 test "an address is split into the parts that it was built from" (link: Link) {

@@ -37,8 +37,8 @@ pub spec fn is_marked(rules: Rules, removal: Removal, address: Address, other: A
   (removal.soft is none) == (rules.soft.pairs_per_exception is none)
     and if removal.soft is some(soft) {
       soft
-        == (firm_identity(rules.by_site, address).without_fragment()
-          != firm_identity(rules.by_site, other).without_fragment())
+        == (firm_identity(rules.firm, address).without_fragment()
+          != firm_identity(rules.firm, other).without_fragment())
     }
 }
 
@@ -132,8 +132,8 @@ pub fn prune(rules: Rules, collected: [Observation], list: [Address]) -> Pruned 
 
 fn removal_of(rules: Rules, address: Address, other: Address, found_in: Source) -> Removal {
   soft = rules.soft.pairs_per_exception.map(
-    _ => firm_identity(rules.by_site, address).parameters
-      != firm_identity(rules.by_site, other).parameters
+    _ => firm_identity(rules.firm, address).parameters
+      != firm_identity(rules.firm, other).parameters
   )
   Removal { address: address.text, duplicate_of: other.text, found_in, soft }
 }
@@ -171,22 +171,26 @@ pub proof fn second_run_prints_the_same(
 
 // Whatever is kept with soft rules is kept without them too.
 pub proof fn soft_rules_only_shorten_the_list(
-  firm: Rules,
+  unsoftened: Rules,
   softened: Rules,
   collected: [Observation],
   list: [Address],
   at: Int,
 ) {
-  require firm.soft.by_site.is_empty() and identical(firm.by_site, softened.by_site)
-  require firm.ignores_fragments() == softened.ignores_fragments()
-  require if firm.ignores_fragments() { firm.history == softened.history }
-  claim if is_new(softened, collected, list, at) { is_new(firm, collected, list, at) } by {
-    prove every seen in collected { firm.identity(seen.address) != firm.identity(list[at]) } by {
-      softening_parts_nothing(firm, softened, seen.address, list[at])
+  require unsoftened.soft.by_site.is_empty() and identical(unsoftened.firm, softened.firm)
+  require unsoftened.ignores_fragments() == softened.ignores_fragments()
+  require if unsoftened.ignores_fragments() { unsoftened.history == softened.history }
+  claim if is_new(softened, collected, list, at) { is_new(unsoftened, collected, list, at) } by {
+    prove every seen in collected {
+      unsoftened.identity(seen.address) != unsoftened.identity(list[at])
+    } by {
+      softening_parts_nothing(unsoftened, softened, seen.address, list[at])
     }
 
-    prove every earlier in 0..at { firm.identity(list[earlier]) != firm.identity(list[at]) } by {
-      softening_parts_nothing(firm, softened, list[earlier], list[at])
+    prove every earlier in 0..at {
+      unsoftened.identity(list[earlier]) != unsoftened.identity(list[at])
+    } by {
+      softening_parts_nothing(unsoftened, softened, list[earlier], list[at])
     }
   }
 }

@@ -1,14 +1,14 @@
 import ./address { split_all }
 import ./learn
-import ./rules { Pair, Proposal }
+import ./rules { FirmRules, Pair }
 import ./samples { history_of }
 import ./soften
 
 // Returns the rule that http://a ignores s.
 fn session_rule() -> Rules {
-  var by_site: Proposal = Map()
-  by_site["http://a"] = Map.of_pairs([("s", [Pair { first: 0, second: 1 }])])
-  Rules.adopt(history_of(["http://a/old?s=1,f", "http://a/old?s=2,f"]), 1, by_site)
+  var firm: FirmRules = Map()
+  firm["http://a"] = Map.of_pairs([("s", [Pair { first: 0, second: 1 }])])
+  Rules.adopt(history_of(["http://a/old?s=1,f", "http://a/old?s=2,f"]), 1, firm)
     else panic("the rule is safe and supported")
 }
 

@@ -57,7 +57,7 @@ pub fn to_json(findings: Findings, removed: [Removal]) -> Text {
 
 fn show_firm_rules(rules: Rules) -> List<Rule> {
   var shown = List<Rule>()
-  for site, by_parameter in rules.by_site {
+  for site, by_parameter in rules.firm {
     for parameter, pairs in by_parameter {
       shown.push(show_rule(rules, site, parameter, pairs, name => by_parameter.has(name)))
     }

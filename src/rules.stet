@@ -14,66 +14,66 @@ pub type RequiredPairs = Int where it >= 1
 // Two positions in the history.
 pub data Pair { first: Size, second: Size }
 
-// A rule says that a site ignores a parameter. This has each rule's supporting pairs, by site and
-// then by parameter.
-pub type Proposal = Map<Text, Map<Text, List<Pair>>>
+// A rule says that a site ignores a parameter. This has each firm rule's supporting pairs, by site
+// and then by parameter.
+pub type FirmRules = Map<Text, Map<Text, List<Pair>>>
 
 pub type Rules {
   pub readonly history: List<Observation>,
   pub readonly required: RequiredPairs,
-  pub readonly by_site: Proposal,  // the firm rules
+  pub readonly firm: FirmRules,
   pub readonly soft: SoftRules,
   pub readonly covered: Set<Cover> = Set(),                    // what each exception covers
   pub readonly fragment_conflicts: FragmentConflicts? = none,  // none unless fragments are ignored
 }
-  claim never_merges_different_documents(@by_site, @soft, @history)
-  claim every_rule_is_supported(@by_site, @history, @required)
-  claim exceptions_are_real(@by_site, @soft, @history)
-  claim every_soft_rule_is_supported(@by_site, @soft, @history, @required)
-  claim every_exception_is_counted(@by_site, @soft, @history)
+  claim never_merges_different_documents(@firm, @soft, @history)
+  claim every_rule_is_supported(@firm, @history, @required)
+  claim exceptions_are_real(@firm, @soft, @history)
+  claim every_soft_rule_is_supported(@firm, @soft, @history, @required)
+  claim every_exception_is_counted(@firm, @soft, @history)
   claim are_covers_of(@soft, @covered)
   claim if @fragment_conflicts is some(conflicts) {
-    are_fragment_conflicts(conflicts.under_all_rules, @by_site, @soft, @history)
-      and are_fragment_conflicts(conflicts.under_firm_rules, @by_site, no_soft_rules, @history)
+    are_fragment_conflicts(conflicts.under_all_rules, @firm, @soft, @history)
+      and are_fragment_conflicts(conflicts.under_firm_rules, @firm, no_soft_rules, @history)
   }
 
 // Two observed addresses with different fingerprints never have the same identity.
 pub spec fn never_merges_different_documents(
-  by_site: Proposal,
+  firm: FirmRules,
   soft: SoftRules,
   history: [Observation],
 ) -> Bool {
   every a in history {
     every b in history {
       if a.address.text != b.address.text and a.fingerprint != b.fingerprint {
-        identity_under(by_site, soft, a.address) != identity_under(by_site, soft, b.address)
+        identity_under(firm, soft, a.address) != identity_under(firm, soft, b.address)
       }
     }
   }
 }
 
 pub spec fn every_rule_is_supported(
-  by_site: Proposal,
+  firm: FirmRules,
   history: [Observation],
   required: Int,
 ) -> Bool {
-  every site, rules in by_site {
+  every site, rules in firm {
     every name, pairs in rules {
       pairs.size >= required
-        and are_separate_support(by_site, no_soft_rules, history, pairs, site, name)
+        and are_separate_support(firm, no_soft_rules, history, pairs, site, name)
     }
   }
 }
 
 pub spec fn are_separate_support(
-  by_site: Proposal,
+  firm: FirmRules,
   soft: SoftRules,
   history: [Observation],
   pairs: [Pair],
   site: Str,
   name: Str,
 ) -> Bool {
-  every pair in pairs { supports(by_site, soft, history, pair, site, name) }
+  every pair in pairs { supports(firm, soft, history, pair, site, name) }
     and share_no_address(history, pairs)
     and pairs.all_distinct(pair => fingerprint_at(history, pair.first))
 }
@@ -81,7 +81,7 @@ pub spec fn are_separate_support(
 // The site gave one document for two addresses that differ in this parameter, and otherwise only in
 // parameters that it also ignores.
 pub spec fn supports(
-  by_site: Proposal,
+  firm: FirmRules,
   soft: SoftRules,
   history: [Observation],
   pair: Pair,
@@ -94,7 +94,7 @@ pub spec fn supports(
     and site_in(b.address.text) == site
     and a.fingerprint == b.fingerprint
     and values_in(a.address.text, name) != values_in(b.address.text, name)
-    and identity_under(by_site, soft, a.address) == identity_under(by_site, soft, b.address)
+    and identity_under(firm, soft, a.address) == identity_under(firm, soft, b.address)
 }
 
 pub spec fn share_no_address(history: [Observation], pairs: [Pair]) -> Bool {
@@ -118,56 +118,56 @@ pub spec fn fingerprint_at(history: [Observation], position: Int) -> Str {
   if history.get(position) is some(seen) { seen.fingerprint } else { "" }
 }
 
-// Returns none if the proposal breaks one of the claims on Rules.
+// Returns none if the proposed rules break one of the claims on Rules.
 pub fn Rules.adopt(
   take history: List<Observation>,
   required: RequiredPairs,
-  take by_site: Proposal,
+  take firm: FirmRules,
 ) -> Rules? {
-  if not is_safe(by_site, no_soft_rules, history) or not is_supported(by_site, history, required) {
+  if not is_safe(firm, no_soft_rules, history) or not is_supported(firm, history, required) {
     return none
   }
 
-  Rules { history, required, by_site, soft: no_soft_rules }
+  Rules { history, required, firm, soft: no_soft_rules }
 }
 
 pub fn Rules.has_firm(self, site: Str, name: Str) -> Bool {
-  @by_site.get(site) is some(rules) and rules.has(name)
+  @firm.get(site) is some(rules) and rules.has(name)
 }
 
 pub fn Rules.identity(self, address: Address) -> Identity {
   // A list is pruned by the identities that were checked against the history, or by finer ones.
   claim if not @ignores_fragments() {
-    result == identity_under(@by_site, @soft, address) or result == firm_identity(@by_site, address)
+    result == identity_under(@firm, @soft, address) or result == firm_identity(@firm, address)
   }
 
   if @fragment_conflicts is some(conflicts) {
     return @identity_ignoring_fragment(conflicts, address)
   }
 
-  page = page_of(@by_site, @soft, address)
-  if @has_cover(page) { firm_identity(@by_site, address) } else { page }
+  page = page_of(@firm, @soft, address)
+  if @has_cover(page) { firm_identity(@firm, address) } else { page }
 }
 
 // What was learned elsewhere never costs a site an address: on one with no rules of its own, only
 // the very same text merges, apart from its fragment if those are ignored.
 pub proof fn sites_without_rules_are_left_alone(rules: Rules, a: Address, b: Address) {
-  require every site, _ in rules.by_site { site != site_in(a.text) }
+  require every site, _ in rules.firm { site != site_in(a.text) }
   require every site, _ in rules.soft.by_site { site != site_in(a.text) }
   claim if rules.identity(a) == rules.identity(b) {
     base_in(a.text) == base_in(b.text) and pieces_in(a.text) == pieces_in(b.text)
   } by {
-    prove rules.identity(b).parameters == firm_identity(rules.by_site, b).parameters
-    prove pieces_in(a.text) == firm_identity(rules.by_site, a).parameters
-    prove pieces_in(b.text) == firm_identity(rules.by_site, b).parameters
+    prove rules.identity(b).parameters == firm_identity(rules.firm, b).parameters
+    prove pieces_in(a.text) == firm_identity(rules.firm, a).parameters
+    prove pieces_in(b.text) == firm_identity(rules.firm, b).parameters
   }
 
   claim if not rules.ignores_fragments() and rules.identity(a) == rules.identity(b) {
     a.text == b.text
   } by {
-    prove rules.identity(b) == firm_identity(rules.by_site, b)
-    prove pieces_in(a.text) == firm_identity(rules.by_site, a).parameters
-    prove pieces_in(b.text) == firm_identity(rules.by_site, b).parameters
+    prove rules.identity(b) == firm_identity(rules.firm, b)
+    prove pieces_in(a.text) == firm_identity(rules.firm, a).parameters
+    prove pieces_in(b.text) == firm_identity(rules.firm, b).parameters
     parts_settle_the_address(a.text, b.text)
   }
 }
@@ -182,14 +182,10 @@ pub proof fn few_documents_make_no_rule(rules: Rules, site: Str, name: Str, docu
     }
   }
 
-  claim if rules.by_site.has(site) and rules.by_site[site].has(name) {
+  claim if rules.firm.has(site) and rules.firm[site].has(name) {
     documents.size >= rules.required
   } by {
-    pigeonhole(
-      rules.by_site[site][name],
-      pair => fingerprint_at(rules.history, pair.first),
-      documents,
-    )
+    pigeonhole(rules.firm[site][name], pair => fingerprint_at(rules.history, pair.first), documents)
   }
 
   claim if rules.soft.has(site, name) { documents.size >= rules.required } by {
@@ -203,13 +199,13 @@ pub proof fn few_documents_make_no_rule(rules: Rules, site: Str, name: Str, docu
 
 // The identity by which rules are learned and checked. On an exception only the firm rules apply,
 // and elsewhere both kinds do.
-fn identity_under(by_site: Proposal, soft: SoftRules, address: Address) -> Identity {
-  if not soft.by_site.has(address.parts.site) { return firm_identity(by_site, address) }
-  page = page_of(by_site, soft, address)
-  if soft.exceptions.has(page) { firm_identity(by_site, address) } else { page }
+fn identity_under(firm: FirmRules, soft: SoftRules, address: Address) -> Identity {
+  if not soft.by_site.has(address.parts.site) { return firm_identity(firm, address) }
+  page = page_of(firm, soft, address)
+  if soft.exceptions.has(page) { firm_identity(firm, address) } else { page }
 }
 
-pub fn firm_identity(by_site: Proposal, address: Address) -> Identity {
+pub fn firm_identity(firm: FirmRules, address: Address) -> Identity {
   // All that's left out is the parameters for which the address's own site has a firm rule.
   spec parts = address.parts
   claim result.site == parts.site
@@ -217,10 +213,10 @@ pub fn firm_identity(by_site: Proposal, address: Address) -> Identity {
     and result.fragment == parts.fragment
   claim result.parameters
     == parts.parameters
-      .filter(each => not (by_site.has(parts.site) and by_site[parts.site].has(each.name)))
+      .filter(each => not (firm.has(parts.site) and firm[parts.site].has(each.name)))
       .map(each => each.text)
 
-  address.identity(name => by_site.get(address.parts.site) is some(rules) and rules.has(name))
+  address.identity(name => firm.get(address.parts.site) is some(rules) and rules.has(name))
 }
 
 // The observations that have one identity. `first` is the position of the first.
@@ -236,13 +232,13 @@ fn Merged.add(edit self, history: [Observation], seen: Observation) {
 // several fingerprints, which is no rule's doing.
 fn Merged.has_conflict(self) -> Bool { @has_other_address and @has_other_fingerprint }
 
-fn is_safe(by_site: Proposal, soft: SoftRules, history: [Observation]) -> Bool {
-  claim if result { never_merges_different_documents(by_site, soft, history) }
+fn is_safe(firm: FirmRules, soft: SoftRules, history: [Observation]) -> Bool {
+  claim if result { never_merges_different_documents(firm, soft, history) }
 
   var by_identity = Map<Identity, Merged>()
   for position, seen in history {
     invariant every earlier in history[..position] {
-      by_identity.get(identity_under(by_site, soft, earlier.address)) is some(merged)
+      by_identity.get(identity_under(firm, soft, earlier.address)) is some(merged)
         and merged.first < history.size
         and (merged.has_other_address or history[merged.first].address.text == earlier.address.text)
         and (merged.has_other_fingerprint
@@ -250,7 +246,7 @@ fn is_safe(by_site: Proposal, soft: SoftRules, history: [Observation]) -> Bool {
         and not (merged.has_other_address and merged.has_other_fingerprint)
     }
 
-    edit merged = by_identity.get_or_insert(identity_under(by_site, soft, seen.address), Merged {
+    edit merged = by_identity.get_or_insert(identity_under(firm, soft, seen.address), Merged {
       first: position,
     })
 
@@ -261,29 +257,27 @@ fn is_safe(by_site: Proposal, soft: SoftRules, history: [Observation]) -> Bool {
   true
 }
 
-fn is_supported(by_site: Proposal, history: [Observation], required: Int) -> Bool {
-  claim if result { every_rule_is_supported(by_site, history, required) }
+fn is_supported(firm: FirmRules, history: [Observation], required: Int) -> Bool {
+  claim if result { every_rule_is_supported(firm, history, required) }
 
-  by_site.all((site, rules) => rules.all((name, pairs) => {
-    pairs.size >= required and are_supporting(by_site, no_soft_rules, history, pairs, site, name)
+  firm.all((site, rules) => rules.all((name, pairs) => {
+    pairs.size >= required and are_supporting(firm, no_soft_rules, history, pairs, site, name)
   }))
 }
 
 fn are_supporting(
-  by_site: Proposal,
+  firm: FirmRules,
   soft: SoftRules,
   history: [Observation],
   pairs: [Pair],
   site: Str,
   name: Str,
 ) -> Bool {
-  claim if result {
-    are_separate_support(by_site, soft, history, pairs, site, name)
-  }
+  claim if result { are_separate_support(firm, soft, history, pairs, site, name) }
 
   var used = Set<Text>(), documents = Set<Text>()
   for index, pair in pairs {
-    invariant every done in pairs[..index] { supports(by_site, soft, history, done, site, name) }
+    invariant every done in pairs[..index] { supports(firm, soft, history, done, site, name) }
     invariant every done in pairs[..index] {
       used.has(text_at(history, done.first)) and used.has(text_at(history, done.second))
     }
@@ -296,7 +290,7 @@ fn are_supporting(
     b = history.get(pair.second) else return false
     if a.address.parts.site != site or a.fingerprint != b.fingerprint { return false }
     if a.address.values_of(name) == b.address.values_of(name) { return false }
-    if identity_under(by_site, soft, a.address) != identity_under(by_site, soft, b.address) {
+    if identity_under(firm, soft, a.address) != identity_under(firm, soft, b.address) {
       return false
     }
 

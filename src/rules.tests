@@ -1,7 +1,7 @@
 import ./samples { address_of, history_of }
 
 // Proposes that http://a ignores these parameters.
-fn ignoring(names: [Text]) -> Proposal {
+fn ignoring(names: [Text]) -> FirmRules {
   Map.of_pairs([("http://a", Map.of(names, name => (name, List<Pair>())))])
 }
 
@@ -44,9 +44,9 @@ test "a rule takes out every use of its parameter, and keeps the others in order
 
 // Whether the rule that http://a ignores s is adopted on these pairs of rows.
 fn is_adopted(rows: [Text], pairs: [(Size, Size)], required: RequiredPairs = 1) -> Bool {
-  var by_site = ignoring(["s"])
-  by_site["http://a"]["s"] = pairs.map(((first, second)) => Pair { first, second })
-  Rules.adopt(history_of(rows), required, by_site) is not none
+  var firm = ignoring(["s"])
+  firm["http://a"]["s"] = pairs.map(((first, second)) => Pair { first, second })
+  Rules.adopt(history_of(rows), required, firm) is not none
 }
 
 const sessions: List<Text> = [
@@ -99,10 +99,10 @@ fn soft_session() -> SoftRules {
 }
 
 fn softened(soft: SoftRules, more_rows: [Text] = []) -> Rules? {
-  var by_site = ignoring(["t"])
-  by_site["http://a"]["t"].push(Pair { first: 0, second: 1 })
-  firm = Rules.adopt(history_of(changed_news + more_rows), 1, by_site) else panic("t is ignored")
-  firm.with_soft(soft)
+  var firm = ignoring(["t"])
+  firm["http://a"]["t"].push(Pair { first: 0, second: 1 })
+  rules = Rules.adopt(history_of(changed_news + more_rows), 1, firm) else panic("t is ignored")
+  rules.with_soft(soft)
 }
 
 test "a soft rule applies on its own site, except on an exception" {

@@ -17,7 +17,7 @@ const no_soft_rules = SoftRules {}
 
 // Two different observed addresses on this page have different fingerprints.
 pub spec fn is_exception(
-  by_site: Proposal,
+  firm: FirmRules,
   soft: SoftRules,
   history: [Observation],
   page: Identity,
@@ -26,22 +26,18 @@ pub spec fn is_exception(
     any b in history {
       a.address.text != b.address.text
         and a.fingerprint != b.fingerprint
-        and page_of(by_site, soft, a.address) == page
-        and page_of(by_site, soft, b.address) == page
+        and page_of(firm, soft, a.address) == page
+        and page_of(firm, soft, b.address) == page
     }
   }
 }
 
-pub spec fn exceptions_are_real(
-  by_site: Proposal,
-  soft: SoftRules,
-  history: [Observation],
-) -> Bool {
-  every page, _ in soft.exceptions { is_exception(by_site, soft, history, page) }
+pub spec fn exceptions_are_real(firm: FirmRules, soft: SoftRules, history: [Observation]) -> Bool {
+  every page, _ in soft.exceptions { is_exception(firm, soft, history, page) }
 }
 
 pub spec fn every_soft_rule_is_supported(
-  by_site: Proposal,
+  firm: FirmRules,
   soft: SoftRules,
   history: [Observation],
   required: Int,
@@ -51,10 +47,10 @@ pub spec fn every_soft_rule_is_supported(
       rule.pairs.size >= required
         and soft.pairs_per_exception is some(each)
         and rule.pairs.size >= each * rule.exceptions.size
-        and are_separate_support(by_site, soft, history, rule.pairs, site, name)
+        and are_separate_support(firm, soft, history, rule.pairs, site, name)
         and every pair in rule.pairs {
           history.get(pair.first) is some(seen)
-            and not soft.exceptions.has(page_of(by_site, soft, seen.address))
+            and not soft.exceptions.has(page_of(firm, soft, seen.address))
         }
     }
   }
@@ -62,14 +58,14 @@ pub spec fn every_soft_rule_is_supported(
 
 // An exception counts against each soft rule whose parameter differs among its observed addresses.
 pub spec fn every_exception_is_counted(
-  by_site: Proposal,
+  firm: FirmRules,
   soft: SoftRules,
   history: [Observation],
 ) -> Bool {
   every a in history {
     every b in history {
-      page = page_of(by_site, soft, a.address)
-      if soft.exceptions.has(page) and page_of(by_site, soft, b.address) == page {
+      page = page_of(firm, soft, a.address)
+      if soft.exceptions.has(page) and page_of(firm, soft, b.address) == page {
         counts_differences(soft, page, a.address, b.address)
       }
     }
@@ -89,15 +85,15 @@ pub fn Rules.with_soft(take self, take soft: SoftRules) -> Rules? {
   claim if result is some(rules) {
     rules.history == (old self).history
       and rules.required == (old self).required
-      and identical(rules.by_site, (old self).by_site)
+      and identical(rules.firm, (old self).firm)
       and rules.soft.pairs_per_exception == (old soft).pairs_per_exception
       and not rules.ignores_fragments()
   }
 
-  if not are_exceptions_real(@by_site, soft, @history) { return none }
-  if not are_exceptions_counted(@by_site, soft, @history) { return none }
-  if not is_safe(@by_site, soft, @history) { return none }
-  if not is_softly_supported(@by_site, soft, @history, @required) { return none }
+  if not are_exceptions_real(@firm, soft, @history) { return none }
+  if not are_exceptions_counted(@firm, soft, @history) { return none }
+  if not is_safe(@firm, soft, @history) { return none }
+  if not is_softly_supported(@firm, soft, @history, @required) { return none }
   Rules { ..self, covered: covers_of(soft), soft }
 }
 
@@ -106,28 +102,28 @@ pub fn Rules.with_soft(take self, take soft: SoftRules) -> Rules? {
 pub proof fn soft_rules_stop_at_exceptions(rules: Rules, a: Address, b: Address) {
   require not rules.ignores_fragments()
 
-  spec page = page_of(rules.by_site, rules.soft, a)
+  spec page = page_of(rules.firm, rules.soft, a)
   claim (rules.identity(a) == rules.identity(b))
     == if is_covered(rules, page) {
-      firm_identity(rules.by_site, a) == firm_identity(rules.by_site, b)
+      firm_identity(rules.firm, a) == firm_identity(rules.firm, b)
     } else {
-      page == page_of(rules.by_site, rules.soft, b)
+      page == page_of(rules.firm, rules.soft, b)
     }
 
   covers_are_found(rules, page)
-  identity_stays_on_the_page(rules.by_site, rules.soft, a)
-  identity_stays_on_the_page(rules.by_site, rules.soft, b)
+  identity_stays_on_the_page(rules.firm, rules.soft, a)
+  identity_stays_on_the_page(rules.firm, rules.soft, b)
 }
 
 // Soft rules never part two addresses that the firm ones merge.
 pub proof fn soft_rules_only_merge_more(rules: Rules, a: Address, b: Address) {
   require not rules.ignores_fragments()
-  claim if firm_identity(rules.by_site, a) == firm_identity(rules.by_site, b) {
+  claim if firm_identity(rules.firm, a) == firm_identity(rules.firm, b) {
     rules.identity(a) == rules.identity(b)
   }
 
-  identity_stays_on_the_page(rules.by_site, rules.soft, a)
-  identity_stays_on_the_page(rules.by_site, rules.soft, b)
+  identity_stays_on_the_page(rules.firm, rules.soft, a)
+  identity_stays_on_the_page(rules.firm, rules.soft, b)
 }
 
 // No exception is overlooked: a soft rule has its pairs for each of any different pages of its site
@@ -136,7 +132,7 @@ pub proof fn exceptions_are_outweighed(rules: Rules, site: Str, name: Str, pages
   require rules.soft.has(site, name), pages.all_distinct(page => page)
   require every page in pages {
     page.site == site
-      and is_exception(rules.by_site, rules.soft, rules.history, page)
+      and is_exception(rules.firm, rules.soft, rules.history, page)
       and differs_on(rules, page, name)
   }
 
@@ -152,8 +148,8 @@ pub spec fn differs_on(rules: Rules, page: Identity, name: Str) -> Bool {
   any a in rules.history {
     any b in rules.history {
       values_in(a.address.text, name) != values_in(b.address.text, name)
-        and page_of(rules.by_site, rules.soft, a.address) == page
-        and page_of(rules.by_site, rules.soft, b.address) == page
+        and page_of(rules.firm, rules.soft, a.address) == page
+        and page_of(rules.firm, rules.soft, b.address) == page
     }
   }
 }
@@ -163,10 +159,10 @@ pub proof fn exceptions_give_no_pairs(rules: Rules, site: Str, name: Str, pair: 
   require rules.soft.has(site, name) and rules.soft.by_site[site][name].pairs.has(pair)
   claim rules.history.get(pair.first) is some(seen)
     and not is_exception(
-      rules.by_site,
+      rules.firm,
       rules.soft,
       rules.history,
-      page_of(rules.by_site, rules.soft, seen.address),
+      page_of(rules.firm, rules.soft, seen.address),
     )
 }
 
@@ -180,37 +176,37 @@ spec fn is_soft_piece(soft: SoftRules, site: Str, piece: Str) -> Bool {
 }
 
 // Whichever identity an address has, its page is what's left of that without the soft parameters.
-proof fn identity_stays_on_the_page(by_site: Proposal, soft: SoftRules, address: Address) {
+proof fn identity_stays_on_the_page(firm: FirmRules, soft: SoftRules, address: Address) {
   spec site = address.parts.site
-  spec page = page_of(by_site, soft, address)
-  claim page.parameters == without_soft(soft, site, firm_identity(by_site, address).parameters)
+  spec page = page_of(firm, soft, address)
+  claim page.parameters == without_soft(soft, site, firm_identity(firm, address).parameters)
   claim page.parameters == without_soft(soft, site, page.parameters)
-  claim if not soft.by_site.has(site) { page == firm_identity(by_site, address) }
+  claim if not soft.by_site.has(site) { page == firm_identity(firm, address) }
 
-  soft_pieces_are_left_out(by_site, soft, site, address.parts.parameters)
+  soft_pieces_are_left_out(firm, soft, site, address.parts.parameters)
 }
 
 proof fn soft_pieces_are_left_out(
-  by_site: Proposal,
+  firm: FirmRules,
   soft: SoftRules,
   site: Str,
   parameters: [Parameter],
 ) {
   require every each in parameters { each.name == name_in(each.text) }
 
-  spec firm = parameters
-    .filter(each => not (by_site.has(site) and by_site[site].has(each.name)))
+  spec firm_page = parameters
+    .filter(each => not (firm.has(site) and firm[site].has(each.name)))
     .map(each => each.text)
   spec page = parameters
     .filter(
-      each => not (by_site.has(site) and by_site[site].has(each.name))
+      each => not (firm.has(site) and firm[site].has(each.name))
         and not (soft.by_site.has(site) and soft.by_site[site].has(each.name))
     )
     .map(each => each.text)
-  claim page == without_soft(soft, site, firm) and page == without_soft(soft, site, page)
+  claim page == without_soft(soft, site, firm_page) and page == without_soft(soft, site, page)
 
   if parameters.size > 0 {
-    soft_pieces_are_left_out(by_site, soft, site, parameters[..parameters.size - 1])
+    soft_pieces_are_left_out(firm, soft, site, parameters[..parameters.size - 1])
   }
 }
 
@@ -218,7 +214,7 @@ pub fn SoftRules.has(self, site: Str, name: Str) -> Bool {
   @by_site.get(site) is some(rules) and rules.has(name)
 }
 
-pub fn page_of(by_site: Proposal, soft: SoftRules, address: Address) -> Identity {
+pub fn page_of(firm: FirmRules, soft: SoftRules, address: Address) -> Identity {
   // All that's left out is the parameters for which the address's own site has a rule.
   spec parts = address.parts
   claim result.site == parts.site
@@ -227,37 +223,37 @@ pub fn page_of(by_site: Proposal, soft: SoftRules, address: Address) -> Identity
   claim result.parameters
     == parts.parameters
       .filter(
-        each => not (by_site.has(parts.site) and by_site[parts.site].has(each.name))
+        each => not (firm.has(parts.site) and firm[parts.site].has(each.name))
           and not (soft.by_site.has(parts.site) and soft.by_site[parts.site].has(each.name))
       )
       .map(each => each.text)
 
   site = address.parts.site
   address.identity(
-    name => (by_site.get(site) is some(rules) and rules.has(name)) or soft.has(site, name)
+    name => (firm.get(site) is some(rules) and rules.has(name)) or soft.has(site, name)
   )
 }
 
-fn are_exceptions_real(by_site: Proposal, soft: SoftRules, history: [Observation]) -> Bool {
-  claim if result { exceptions_are_real(by_site, soft, history) }
+fn are_exceptions_real(firm: FirmRules, soft: SoftRules, history: [Observation]) -> Bool {
+  claim if result { exceptions_are_real(firm, soft, history) }
 
   soft.exceptions.all((page, conflict) => {
     a = history.get(conflict.first) else return false
     b = history.get(conflict.second) else return false
     a.address.text != b.address.text
       and a.fingerprint != b.fingerprint
-      and page_of(by_site, soft, a.address) == page
-      and page_of(by_site, soft, b.address) == page
+      and page_of(firm, soft, a.address) == page
+      and page_of(firm, soft, b.address) == page
   })
 }
 
 // If two addresses differ in a parameter, one of them differs from any third. So it's enough to
 // hold each against the same one.
-fn are_exceptions_counted(by_site: Proposal, soft: SoftRules, history: [Observation]) -> Bool {
-  claim if result { every_exception_is_counted(by_site, soft, history) }
+fn are_exceptions_counted(firm: FirmRules, soft: SoftRules, history: [Observation]) -> Bool {
+  claim if result { every_exception_is_counted(firm, soft, history) }
 
   history.all(seen => {
-    page = page_of(by_site, soft, seen.address)
+    page = page_of(firm, soft, seen.address)
     conflict = soft.exceptions.get(page) else return true
     other = history.get(conflict.first) else return false
     are_differences_counted(soft, page, seen.address, other.address)
@@ -275,22 +271,20 @@ fn are_differences_counted(soft: SoftRules, page: Identity, a: Address, b: Addre
 }
 
 fn is_softly_supported(
-  by_site: Proposal,
+  firm: FirmRules,
   soft: SoftRules,
   history: [Observation],
   required: Int,
 ) -> Bool {
-  claim if result {
-    every_soft_rule_is_supported(by_site, soft, history, required)
-  }
+  claim if result { every_soft_rule_is_supported(firm, soft, history, required) }
 
   soft.by_site.all((site, rules) => rules.all((name, rule) => {
     rule.pairs.size >= required
       and soft.pairs_per_exception is some(each)
       and rule.exceptions.size <= rule.pairs.size / each
-      and are_supporting(by_site, soft, history, rule.pairs, site, name)
+      and are_supporting(firm, soft, history, rule.pairs, site, name)
       and rule.pairs.all(pair => {
-        not soft.exceptions.has(page_of(by_site, soft, history[pair.first].address))
+        not soft.exceptions.has(page_of(firm, soft, history[pair.first].address))
       })
   }))
 }

@@ -22,20 +22,20 @@ type Search {
 pub fn soften(take findings: Findings, pairs_per_exception: RequiredPairs) -> Findings {
   spec before = (old findings).rules
   claim result.rules.history == before.history and result.rules.required == before.required
-  claim identical(result.rules.by_site, before.by_site)
+  claim identical(result.rules.firm, before.firm)
   claim result.rules.soft.pairs_per_exception == pairs_per_exception
   claim not result.rules.ignores_fragments()
 
-  Findings { rules: firm, rejections } = take findings
+  Findings { rules, rejections } = take findings
   var soft = SoftRules { pairs_per_exception }
-  threshold = Threshold { required: firm.required, pairs_per_exception }
-  for site, members in members_by_site(firm.history) {
-    ignored = if firm.by_site.get(site) is some(rules) { Set.of(rules.keys()) } else { Set() }
-    open = find_bundles(firm.history, members, ignored, firm.required)
+  threshold = Threshold { required: rules.required, pairs_per_exception }
+  for site, members in members_by_site(rules.history) {
+    firm = if rules.firm.get(site) is some(own) { Set.of(own.keys()) } else { Set() }
+    open = find_bundles(rules.history, members, firm, rules.required)
     if open.is_empty() { continue }
 
-    pages = Pages.new(firm.history, members, ignored)
-    var search = Search { history: firm.history, members, firm: ignored, threshold, open, pages }
+    pages = Pages.new(rules.history, members, firm)
+    var search = Search { history: rules.history, members, firm, threshold, open, pages }
     while search.adopt_singly() or search.adopt_together() {}
 
     found = search.pages.soft_rules()
@@ -46,7 +46,7 @@ pub fn soften(take findings: Findings, pairs_per_exception: RequiredPairs) -> Fi
 
   Findings {
     rejections: rejections.filter(each => not soft.has(each.site, each.parameter)),
-    rules: firm.with_soft(soft) else panic("the search proposed a bad soft rule"),
+    rules: rules.with_soft(soft) else panic("the search proposed a bad soft rule"),
   }
 }
 
