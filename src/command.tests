@@ -52,7 +52,7 @@ fn Saved.removal(self, link: Link, other: Link, found_in: Str) -> SavedRemoval {
 
 fn Saved.document(self, visits: [Visit], link: Link) -> (Link, Link?) {
   model = @model(visits, link.site)
-  if @ignore_fragments { model.document_ignoring_fragment(link) } else { model.document(link) }
+  if @ignore_fragments { model.document_ignoring_anchor(link) } else { model.document(link) }
 }
 
 data Expected { kept: List<Link> = [], removed: List<SavedRemoval> = [] }

@@ -40,8 +40,8 @@ pub proof fn no_soft_rule_gets_past_an_exception(
     firm_identity(rules.firm, a).without_anchor() == firm_identity(rules.firm, b).without_anchor()
   }
 
-  if rules.ignores_fragments() {
-    fragments_count_only_in_conflicts(rules, a, b)
+  if rules.ignores_anchors() {
+    anchors_count_only_in_conflicts(rules, a, b)
   } else {
     soft_rules_stop_at_exceptions(rules, a, b)
   }

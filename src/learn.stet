@@ -33,7 +33,7 @@ type Search {
 pub fn learn(take history: List<Observation>, required: RequiredPairs) -> Findings {
   claim result.rules.history == old history and result.rules.required == required
   claim result.rules.soft.pairs_per_exception is none and result.rules.soft.by_site.is_empty()
-  claim not result.rules.ignores_fragments()
+  claim not result.rules.ignores_anchors()
 
   var proposal: FirmRules = Map(), rejections = List<Rejection>()
   for site, members in members_by_site(history) {

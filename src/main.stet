@@ -130,7 +130,7 @@ fn run(options: Options) -> Text {
     report_file == options.report
       and findings.rules.required == options.min_pairs
       and findings.rules.soft.pairs_per_exception == options.pairs_per_exception
-      and findings.rules.ignores_fragments() == options.ignore_fragments
+      and findings.rules.ignores_anchors() == options.ignore_fragments
       and any read_history_file(file) returned history {
         file == options.history
           and findings.rules.history == history
@@ -154,7 +154,7 @@ fn run(options: Options) -> Text {
 
   var findings = learn.learn(history, options.min_pairs)
   if options.pairs_per_exception is some(pairs) { findings = soften.soften(findings, pairs) }
-  if options.ignore_fragments { findings.rules = (take findings.rules).ignoring_fragments() }
+  if options.ignore_fragments { findings.rules = (take findings.rules).ignoring_anchors() }
   collected = if options.skip_collected { findings.rules.history[..] } else { [] }
   pruned = prune.prune(findings.rules, collected, list)
 

@@ -83,7 +83,7 @@ pub fn Model.document(self, link: Link) -> (Link, Link?) {
 }
 
 // The same with --ignore-fragments. It sets aside as much as it can without a conflict.
-pub fn Model.document_ignoring_fragment(self, link: Link) -> (Link, Link?) {
+pub fn Model.document_ignoring_anchor(self, link: Link) -> (Link, Link?) {
   page = @page(link).without_anchor()
   if not @conflicts_around(link, @firm + @soft) and not @is_covered(link) { return (page, none) }
 

@@ -178,8 +178,8 @@ pub proof fn soft_rules_only_shorten_the_list(
   at: Int,
 ) {
   require unsoftened.soft.by_site.is_empty() and identical(unsoftened.firm, softened.firm)
-  require unsoftened.ignores_fragments() == softened.ignores_fragments()
-  require if unsoftened.ignores_fragments() { unsoftened.history == softened.history }
+  require unsoftened.ignores_anchors() == softened.ignores_anchors()
+  require if unsoftened.ignores_anchors() { unsoftened.history == softened.history }
   claim if is_new(softened, collected, list, at) { is_new(unsoftened, collected, list, at) } by {
     prove every seen in collected {
       unsoftened.identity(seen.address) != unsoftened.identity(list[at])

@@ -57,9 +57,9 @@ test "a removal is soft if firm rules alone wouldn't merge it with what stands f
 }
 
 // Prunes with --ignore-fragments and soft rules. The rows and the list leave out the site.
-fn without_fragments(rows: [Text], tails: [Text]) -> Pruned {
+fn without_anchors(rows: [Text], tails: [Text]) -> Pruned {
   history = history_of(rows.map(row => "http://a/{row}"))
-  rules = soften.soften(learn.learn(history, 1), 1).rules.ignoring_fragments()
+  rules = soften.soften(learn.learn(history, 1), 1).rules.ignoring_anchors()
   prune(rules, [], split_all(tails.map(tail => "http://a/{tail}")))
 }
 
@@ -72,11 +72,11 @@ const soft_s: List<Text> = ["2?s=1,two", "2?s=2,two", "news?s=1,monday", "news?s
 
 test "ignoring fragments sets aside nothing else" {
   tails: List<Text> = ["#a", "?#a", "?x#a", "?x=#a", "?x=%23a", "%23a", "x#a", "X#a", "x/#a"]
-  expect kept_tails(without_fragments([], tails + ["", "#", "?x#b?y#c"])) == tails
+  expect kept_tails(without_anchors([], tails + ["", "#", "?x#b?y#c"])) == tails
 }
 
 test "a different fragment doesn't make a removal soft" {
-  pruned = without_fragments(firm_f + soft_s, ["x?s=1#a", "x?s=1", "x?s=1&f=1#b", "x?s=2#a", "x#b"])
+  pruned = without_anchors(firm_f + soft_s, ["x?s=1#a", "x?s=1", "x?s=1&f=1#b", "x?s=2#a", "x#b"])
   expect kept_tails(pruned) == ["x?s=1#a"]
   expect pruned.removed.map(removal => removal.soft) == [false, false, true, true]
 }
@@ -88,31 +88,31 @@ test "a page whose fragments gave different documents keeps them apart, and no o
     ["app,old", "app,new", "app#tea,old"],
   )
   apart: List<Text> = ["app#tea", "app#jam", "app", "app#rye", "app?x#tea", "other#tea"]
-  expect kept_tails(without_fragments(rows, apart + ["app?f=9#tea", "app?x#jam", "other#jam"]))
+  expect kept_tails(without_anchors(rows, apart + ["app?f=9#tea", "app?x#jam", "other#jam"]))
     == apart
 }
 
 test "fragments are set aside on a page that's all one document, or all one address" {
   rows = each<List<Text>>(["x#a,one", "x#b,one"], ["x#a,old", "x#a,new"])
-  expect kept_tails(without_fragments(rows, ["x#b", "x#a", "x"])) == ["x#b"]
+  expect kept_tails(without_anchors(rows, ["x#b", "x#a", "x"])) == ["x#b"]
 }
 
 test "a conflict among a page's anchors doesn't reach its routes, nor one between routes its anchors" {
   tails: List<Text> = ["app?s=1#/x", "app?s=2#/x", "app#a", "app#b"]
-  expect kept_tails(without_fragments(soft_s + ["app#tea,tea", "app#jam,jam"], tails))
+  expect kept_tails(without_anchors(soft_s + ["app#tea,tea", "app#jam,jam"], tails))
     == ["app?s=1#/x", "app#a", "app#b"]
-  expect kept_tails(without_fragments(soft_s + ["app#/tea,tea", "app#/jam,jam", "app,app"], tails))
+  expect kept_tails(without_anchors(soft_s + ["app#/tea,tea", "app#/jam,jam", "app,app"], tails))
     == ["app?s=1#/x", "app#a"]
 }
 
 test "a fragment doesn't get an address past an exception, and is still set aside there" {
   rows = each(soft_s, soft_s.map(row => row.replace(",", "#top,")))
   tails: List<Text> = ["news?s=1#a", "news?s=2#a", "news?s=8#a", "news?s=9#a", "news#a"]
-  expect kept_tails(without_fragments(rows, tails + ["news?s=1", "news?s=9#b", "news"])) == tails
+  expect kept_tails(without_anchors(rows, tails + ["news?s=1", "news?s=9#b", "news"])) == tails
 }
 
 test "a soft rule and a fragment together don't merge two observed documents" {
   rows = soft_s + ["app?s=1#tea,tea", "app?s=2#jam,jam"]
   tails: List<Text> = ["app?s=1#tea", "app?s=2#jam"]
-  expect kept_tails(without_fragments(rows, tails + ["app?s=1#top"])) == tails
+  expect kept_tails(without_anchors(rows, tails + ["app?s=1#top"])) == tails
 }

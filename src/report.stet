@@ -44,7 +44,7 @@ pub fn to_json(findings: Findings, removed: [Removal]) -> Text {
   report = Report {
     required_pairs: rules.required,
     pairs_per_exception,
-    ignore_fragments: if rules.ignores_fragments() { true } else { none },
+    ignore_fragments: if rules.ignores_anchors() { true } else { none },
     rules: show_firm_rules(rules),
     soft_rules: pairs_per_exception.map(_ => show_soft_rules(rules)),
     exceptions: pairs_per_exception.map(_ => show_exceptions(rules)),

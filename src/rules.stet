@@ -1,6 +1,6 @@
 // The adopted rules. A search proposes them, and they're checked here against the whole history, so
 // the search needs no proof.
-part soft_rules, covers, fragments
+part soft_rules, covers, anchors
 
 import ./address { Address, Identity, Observation }
 import ./syntax {
@@ -23,8 +23,8 @@ pub type Rules {
   pub readonly required: RequiredPairs,
   pub readonly firm: FirmRules,
   pub readonly soft: SoftRules,
-  pub readonly covered: Set<Cover> = Set(),                    // what each exception covers
-  pub readonly fragment_conflicts: FragmentConflicts? = none,  // none unless fragments are ignored
+  pub readonly covered: Set<Cover> = Set(),                // what each exception covers
+  pub readonly anchor_conflicts: AnchorConflicts? = none,  // none unless anchors are ignored
 }
   claim never_merges_different_documents(@firm, @soft, @history)
   claim every_rule_is_supported(@firm, @history, @required)
@@ -32,9 +32,9 @@ pub type Rules {
   claim every_soft_rule_is_supported(@firm, @soft, @history, @required)
   claim every_exception_is_counted(@firm, @soft, @history)
   claim are_covers_of(@soft, @covered)
-  claim if @fragment_conflicts is some(conflicts) {
-    are_fragment_conflicts(conflicts.under_all_rules, @firm, @soft, @history)
-      and are_fragment_conflicts(conflicts.under_firm_rules, @firm, no_soft_rules, @history)
+  claim if @anchor_conflicts is some(conflicts) {
+    are_anchor_conflicts(conflicts.under_all_rules, @firm, @soft, @history)
+      and are_anchor_conflicts(conflicts.under_firm_rules, @firm, no_soft_rules, @history)
   }
 
 // Two observed addresses with different fingerprints never have the same identity.
@@ -137,20 +137,18 @@ pub fn Rules.has_firm(self, site: Str, name: Str) -> Bool {
 
 pub fn Rules.identity(self, address: Address) -> Identity {
   // A list is pruned by the identities that were checked against the history, or by finer ones.
-  claim if not @ignores_fragments() {
+  claim if not @ignores_anchors() {
     result == identity_under(@firm, @soft, address) or result == firm_identity(@firm, address)
   }
 
-  if @fragment_conflicts is some(conflicts) {
-    return @identity_ignoring_fragment(conflicts, address)
-  }
+  if @anchor_conflicts is some(conflicts) { return @identity_ignoring_anchor(conflicts, address) }
 
   page = page_of(@firm, @soft, address)
   if @has_cover(page) { firm_identity(@firm, address) } else { page }
 }
 
 // What was learned elsewhere never costs a site an address: on one with no rules of its own, only
-// the very same text merges, apart from its fragment if those are ignored.
+// the very same text merges, apart from its anchor if those are ignored.
 pub proof fn sites_without_rules_are_left_alone(rules: Rules, a: Address, b: Address) {
   require every site, _ in rules.firm { site != site_in(a.text) }
   require every site, _ in rules.soft.by_site { site != site_in(a.text) }
@@ -162,7 +160,7 @@ pub proof fn sites_without_rules_are_left_alone(rules: Rules, a: Address, b: Add
     prove pieces_in(b.text) == firm_identity(rules.firm, b).parameters
   }
 
-  claim if not rules.ignores_fragments() and rules.identity(a) == rules.identity(b) {
+  claim if not rules.ignores_anchors() and rules.identity(a) == rules.identity(b) {
     a.text == b.text
   } by {
     prove rules.identity(b) == firm_identity(rules.firm, b)

@@ -81,13 +81,13 @@ pub spec fn counts_differences(soft: SoftRules, page: Identity, a: Address, b: A
 
 // Returns none if the soft rules break one of the claims on Rules.
 pub fn Rules.with_soft(take self, take soft: SoftRules) -> Rules? {
-  require not @ignores_fragments()  // Their conflicts depend on the soft rules.
+  require not @ignores_anchors()  // Their conflicts depend on the soft rules.
   claim if result is some(rules) {
     rules.history == (old self).history
       and rules.required == (old self).required
       and identical(rules.firm, (old self).firm)
       and rules.soft.pairs_per_exception == (old soft).pairs_per_exception
-      and not rules.ignores_fragments()
+      and not rules.ignores_anchors()
   }
 
   if not are_exceptions_real(@firm, soft, @history) { return none }
@@ -100,7 +100,7 @@ pub fn Rules.with_soft(take self, take soft: SoftRules) -> Rules? {
 // Where an exception covers them, only firm rules merge addresses, even ones that the history never
 // saw. Elsewhere all of a page merges, and nothing else does.
 pub proof fn soft_rules_stop_at_exceptions(rules: Rules, a: Address, b: Address) {
-  require not rules.ignores_fragments()
+  require not rules.ignores_anchors()
 
   spec page = page_of(rules.firm, rules.soft, a)
   claim (rules.identity(a) == rules.identity(b))
@@ -117,7 +117,7 @@ pub proof fn soft_rules_stop_at_exceptions(rules: Rules, a: Address, b: Address)
 
 // Soft rules never part two addresses that the firm ones merge.
 pub proof fn soft_rules_only_merge_more(rules: Rules, a: Address, b: Address) {
-  require not rules.ignores_fragments()
+  require not rules.ignores_anchors()
   claim if firm_identity(rules.firm, a) == firm_identity(rules.firm, b) {
     rules.identity(a) == rules.identity(b)
   }

@@ -24,7 +24,7 @@ pub fn soften(take findings: Findings, pairs_per_exception: RequiredPairs) -> Fi
   claim result.rules.history == before.history and result.rules.required == before.required
   claim identical(result.rules.firm, before.firm)
   claim result.rules.soft.pairs_per_exception == pairs_per_exception
-  claim not result.rules.ignores_fragments()
+  claim not result.rules.ignores_anchors()
 
   Findings { rules, rejections } = take findings
   var soft = SoftRules { pairs_per_exception }

@@ -3,11 +3,11 @@
 part of rules
 
 // The pages that have a conflict once anchors are set aside.
-pub data FragmentConflicts { under_all_rules: Set<Identity>, under_firm_rules: Set<Identity> }
+pub data AnchorConflicts { under_all_rules: Set<Identity>, under_firm_rules: Set<Identity> }
 
 // Two different observed addresses with different fingerprints are on this page, apart from their
 // anchors.
-pub spec fn has_fragment_conflict(
+pub spec fn has_anchor_conflict(
   firm: FirmRules,
   soft: SoftRules,
   history: [Observation],
@@ -23,42 +23,42 @@ pub spec fn has_fragment_conflict(
   }
 }
 
-pub spec fn are_fragment_conflicts(
+pub spec fn are_anchor_conflicts(
   pages: Set<Identity>,
   firm: FirmRules,
   soft: SoftRules,
   history: [Observation],
 ) -> Bool {
   every page: Identity {
-    pages.has(page) == has_fragment_conflict(firm, soft, history, page)
+    pages.has(page) == has_anchor_conflict(firm, soft, history, page)
   }
 }
 
-pub fn Rules.ignoring_fragments(take self) -> Rules {
+pub fn Rules.ignoring_anchors(take self) -> Rules {
   // What was learned stays as it is.
-  claim identical(result, Rules { ..old self, fragment_conflicts: result.fragment_conflicts })
-  claim result.ignores_fragments()
+  claim identical(result, Rules { ..old self, anchor_conflicts: result.anchor_conflicts })
+  claim result.ignores_anchors()
 
-  conflicts = FragmentConflicts {
-    under_all_rules: find_fragment_conflicts(@firm, @soft, @history),
-    under_firm_rules: find_fragment_conflicts(@firm, no_soft_rules, @history),
+  conflicts = AnchorConflicts {
+    under_all_rules: find_anchor_conflicts(@firm, @soft, @history),
+    under_firm_rules: find_anchor_conflicts(@firm, no_soft_rules, @history),
   }
 
-  Rules { ..self, fragment_conflicts: conflicts }
+  Rules { ..self, anchor_conflicts: conflicts }
 }
 
-pub fn Rules.ignores_fragments(self) -> Bool { @fragment_conflicts is not none }
+pub fn Rules.ignores_anchors(self) -> Bool { @anchor_conflicts is not none }
 
-// With fragments ignored or not, no two observed documents are ever taken for one.
+// With anchors ignored or not, no two observed documents are ever taken for one.
 pub proof fn observed_documents_stay_apart(rules: Rules, a: Observation, b: Observation) {
   require rules.history.has(a), rules.history.has(b)
   require a.address.text != b.address.text, a.fingerprint != b.fingerprint
   claim rules.identity(a.address) != rules.identity(b.address)
 
-  if rules.ignores_fragments() {
+  if rules.ignores_anchors() {
     spec page = page_of(rules.firm, rules.soft, a.address).without_anchor()
     prove if page == page_of(rules.firm, rules.soft, b.address).without_anchor() {
-      has_fragment_conflict(rules.firm, rules.soft, rules.history, page)
+      has_anchor_conflict(rules.firm, rules.soft, rules.history, page)
     }
 
     identity_stays_on_the_page(rules.firm, no_soft_rules, a.address)
@@ -66,7 +66,7 @@ pub proof fn observed_documents_stay_apart(rules: Rules, a: Observation, b: Obse
 
     prove identity_under(rules.firm, rules.soft, a.address)
       != identity_under(rules.firm, rules.soft, b.address)
-    fragments_count_only_in_conflicts(rules, a.address, b.address)
+    anchors_count_only_in_conflicts(rules, a.address, b.address)
   } else {
     identity_stays_on_the_page(rules.firm, rules.soft, a.address)
     identity_stays_on_the_page(rules.firm, rules.soft, b.address)
@@ -81,18 +81,18 @@ pub proof fn routes_stay_apart(rules: Rules, a: Address, b: Address) {
 }
 
 // Nothing but an anchor is set aside, and on a page with no conflict it always is.
-pub proof fn fragments_count_only_in_conflicts(rules: Rules, a: Address, b: Address) {
-  require rules.ignores_fragments()
+pub proof fn anchors_count_only_in_conflicts(rules: Rules, a: Address, b: Address) {
+  require rules.ignores_anchors()
 
   spec page = page_of(rules.firm, rules.soft, a).without_anchor()
   spec firm_page = firm_identity(rules.firm, a).without_anchor()
   spec other = page_of(rules.firm, rules.soft, b).without_anchor()
   claim if rules.identity(a) == rules.identity(b) { page == other }
   claim (rules.identity(a) == rules.identity(b))
-    == if not has_fragment_conflict(rules.firm, rules.soft, rules.history, page)
+    == if not has_anchor_conflict(rules.firm, rules.soft, rules.history, page)
         and not is_covered(rules, page) {
           page == other
-        } else if not has_fragment_conflict(rules.firm, no_soft_rules, rules.history, firm_page) {
+        } else if not has_anchor_conflict(rules.firm, no_soft_rules, rules.history, firm_page) {
           firm_page == firm_identity(rules.firm, b).without_anchor()
         } else {
           firm_identity(rules.firm, a) == firm_identity(rules.firm, b)
@@ -105,16 +105,16 @@ pub proof fn fragments_count_only_in_conflicts(rules: Rules, a: Address, b: Addr
   firm_rules_stay_on_the_page(rules.firm, rules.soft, a, b)
 }
 
-// With fragments ignored or not, what merges without soft rules also merges with them.
+// With anchors ignored or not, what merges without soft rules also merges with them.
 pub proof fn softening_parts_nothing(unsoftened: Rules, softened: Rules, a: Address, b: Address) {
   require unsoftened.soft.by_site.is_empty() and identical(unsoftened.firm, softened.firm)
-  require unsoftened.ignores_fragments() == softened.ignores_fragments()
-  require if unsoftened.ignores_fragments() { unsoftened.history == softened.history }
+  require unsoftened.ignores_anchors() == softened.ignores_anchors()
+  require if unsoftened.ignores_anchors() { unsoftened.history == softened.history }
   claim if unsoftened.identity(a) == unsoftened.identity(b) {
     softened.identity(a) == softened.identity(b)
   }
 
-  if unsoftened.ignores_fragments() {
+  if unsoftened.ignores_anchors() {
     spec firm_page = firm_identity(unsoftened.firm, a).without_anchor()
     prove every seen in unsoftened.history {
       page_of(unsoftened.firm, unsoftened.soft, seen.address)
@@ -123,8 +123,8 @@ pub proof fn softening_parts_nothing(unsoftened: Rules, softened: Rules, a: Addr
 
     prove page_of(unsoftened.firm, unsoftened.soft, a).without_anchor() == firm_page
     prove page_of(unsoftened.firm, unsoftened.soft, b) == firm_identity(unsoftened.firm, b)
-    fragments_count_only_in_conflicts(unsoftened, a, b)
-    fragments_count_only_in_conflicts(softened, a, b)
+    anchors_count_only_in_conflicts(unsoftened, a, b)
+    anchors_count_only_in_conflicts(softened, a, b)
     firm_rules_stay_on_the_page(softened.firm, softened.soft, a, b)
   } else {
     soft_rules_only_merge_more(softened, a, b)
@@ -142,11 +142,7 @@ proof fn firm_rules_stay_on_the_page(firm: FirmRules, soft: SoftRules, a: Addres
 
 // A conflict or an exception stops the soft rules first, since they may not part what would merge
 // without them. If there's still a conflict, the anchor counts too.
-fn Rules.identity_ignoring_fragment(
-  self,
-  conflicts: FragmentConflicts,
-  address: Address,
-) -> Identity {
+fn Rules.identity_ignoring_anchor(self, conflicts: AnchorConflicts, address: Address) -> Identity {
   page = page_of(@firm, @soft, address).without_anchor()
   if not conflicts.under_all_rules.has(page) and not @has_cover(page) { return page }
 
@@ -155,12 +151,12 @@ fn Rules.identity_ignoring_fragment(
   if conflicts.under_firm_rules.has(firm_page) { with_anchor } else { firm_page }
 }
 
-fn find_fragment_conflicts(
+fn find_anchor_conflicts(
   firm: FirmRules,
   soft: SoftRules,
   history: [Observation],
 ) -> Set<Identity> {
-  claim are_fragment_conflicts(result, firm, soft, history)
+  claim are_anchor_conflicts(result, firm, soft, history)
 
   var by_page = Map<Identity, Merged>(), conflicts = Set<Identity>()
   for position, seen in history {
@@ -197,7 +193,7 @@ fn find_fragment_conflicts(
       }
     }
 
-    invariant every page in conflicts { has_fragment_conflict(firm, soft, history, page) }
+    invariant every page in conflicts { has_anchor_conflict(firm, soft, history, page) }
 
     page = page_of(firm, soft, seen.address).without_anchor()
     edit merged = by_page.get_or_insert(page, Merged { first: position })
