@@ -158,48 +158,5 @@ fn find_anchor_conflicts(
 ) -> Set<Identity> {
   claim are_anchor_conflicts(result, firm, soft, history)
 
-  var by_page = Map<Identity, Merged>(), conflicts = Set<Identity>()
-  for position, seen in history {
-    invariant every earlier in history[..position] {
-      page = page_of(firm, soft, earlier.address).without_anchor()
-      by_page.get(page) is some(merged)
-        and merged.first < history.size
-        and (merged.has_other_address or history[merged.first].address.text == earlier.address.text)
-        and (merged.has_other_fingerprint
-          or history[merged.first].fingerprint == earlier.fingerprint)
-    }
-
-    invariant every page, merged in by_page {
-      merged.first < history.size
-        and page_of(firm, soft, history[merged.first].address).without_anchor() == page
-        and (not merged.has_conflict() or conflicts.has(page))
-    }
-
-    invariant every page, merged in by_page {
-      if merged.has_other_address {
-        any other in history {
-          page_of(firm, soft, other.address).without_anchor() == page
-            and other.address.text != history[merged.first].address.text
-        }
-      }
-    }
-
-    invariant every page, merged in by_page {
-      if merged.has_other_fingerprint {
-        any other in history {
-          page_of(firm, soft, other.address).without_anchor() == page
-            and other.fingerprint != history[merged.first].fingerprint
-        }
-      }
-    }
-
-    invariant every page in conflicts { has_anchor_conflict(firm, soft, history, page) }
-
-    page = page_of(firm, soft, seen.address).without_anchor()
-    edit merged = by_page.get_or_insert(page, Merged { first: position })
-    merged.add(history, seen)
-    if merged.has_conflict() { conflicts.add(page) }
-  }
-
-  conflicts
+  find_conflicts(history, address => page_of(firm, soft, address).without_anchor())
 }

@@ -3,6 +3,7 @@
 part soft_rules, covers, anchors
 
 import ./address { Address, Identity, Observation }
+import ./conflicts { find_conflicts }
 import ./syntax {
   base_in, name_in, parts_settle_the_address, path_in, path_of, pieces_in, route_in, route_of,
   site_in, values_in,
@@ -217,42 +218,10 @@ pub fn firm_identity(firm: FirmRules, address: Address) -> Identity {
   address.identity(name => firm.get(address.parts.site) is some(rules) and rules.has(name))
 }
 
-// The observations that have one identity. `first` is the position of the first.
-type Merged { first: Size, has_other_address: Bool = false, has_other_fingerprint: Bool = false }
-
-fn Merged.add(edit self, history: [Observation], seen: Observation) {
-  first = history[@first]
-  if seen.address.text != first.address.text { @has_other_address = true }
-  if seen.fingerprint != first.fingerprint { @has_other_fingerprint = true }
-}
-
-// What's merged has to be all one document, or else all one address. That may have been seen with
-// several fingerprints, which is no rule's doing.
-fn Merged.has_conflict(self) -> Bool { @has_other_address and @has_other_fingerprint }
-
 fn is_safe(firm: FirmRules, soft: SoftRules, history: [Observation]) -> Bool {
   claim if result { never_merges_different_documents(firm, soft, history) }
 
-  var by_identity = Map<Identity, Merged>()
-  for position, seen in history {
-    invariant every earlier in history[..position] {
-      by_identity.get(identity_under(firm, soft, earlier.address)) is some(merged)
-        and merged.first < history.size
-        and (merged.has_other_address or history[merged.first].address.text == earlier.address.text)
-        and (merged.has_other_fingerprint
-          or history[merged.first].fingerprint == earlier.fingerprint)
-        and not (merged.has_other_address and merged.has_other_fingerprint)
-    }
-
-    edit merged = by_identity.get_or_insert(identity_under(firm, soft, seen.address), Merged {
-      first: position,
-    })
-
-    merged.add(history, seen)
-    if merged.has_conflict() { return false }
-  }
-
-  true
+  find_conflicts(history, address => identity_under(firm, soft, address)).is_empty()
 }
 
 fn is_supported(firm: FirmRules, history: [Observation], required: Int) -> Bool {
