@@ -1,69 +1,107 @@
 # Query Parameters That Matter
-Learns from past addresses and their content fingerprints which query parameters each site ignores,
-and uses that to prune duplicates from a list of addresses still to collect.
+People who collect a text corpus often fetch one article several times, under addresses that differ only
+in a tracking tag or a session code. This command takes those duplicates off a list of addresses that are
+still to be collected. It learns which query parameters each site ignores from a *history* of past
+addresses, each with a *fingerprint* of the document that it gave, such as a hash of the text.
+
+## Running it
+Building needs Stet, Python 3.11 or later and a C compiler.
 
     stet build -o tmp/query-params
-    tmp/query-params example/history.csv example/list.txt --report tmp/report.json > tmp/shorter.txt
 
-Building needs Python 3.11 or later and a C compiler. Keep the folder query-params.foreign beside the
-program. It has the Python that splits the addresses with `urllib.parse`.
+Keep the folder query-params.foreign beside the program. It has the Python that splits the addresses with
+`urllib.parse`.
 
-In the example, news.example ignores `session`, but on senate.example it picks the document.
-blog.example ignores `utm_source` and `utm_medium`, which only ever change together.
+Give the program a history and a list. It saves what it learned in a report, prints the shorter list, and
+sums up on standard error.
+
+    $ cat example/list.txt
+    https://news.example/story?id=4&session=e2
+    https://news.example/story?id=4&session=f5
+    https://news.example/story?id=1&session=f5
+    https://blog.example/figs
+    https://blog.example/figs?utm_source=feed&utm_medium=rss
+    https://senate.example/minutes?session=119
+    https://senate.example/minutes?session=120
+    $ tmp/query-params example/history.csv example/list.txt --report tmp/report.json
+    https://news.example/story?id=4&session=e2
+    https://news.example/story?id=1&session=f5
+    https://blog.example/figs
+    https://senate.example/minutes?session=119
+    https://senate.example/minutes?session=120
+    query-params: adopted 3 rules, and kept 5 of 7 addresses
+
+[That history](example/history.csv) shows that news.example ignores `session`, and that blog.example
+ignores `utm_source` and `utm_medium`, so two addresses go. On senate.example, `session` picks the
+document, so both of its addresses stay. To save the shorter list, add `> tmp/shorter.txt`.
 
 - **The history** is CSV with the columns `address` and `fingerprint`. Quote an address that has a comma
   or a quote, and double the quotes inside it.
 - **The list** has one address on each line. The first address of each document is printed, as written.
-- **`--min-pairs N`** is the number of supporting pairs that a rule needs, 3 by default. Each has to
-  come from a different document.
+- **`--min-pairs N`** sets how many different documents have to [support a rule](#how-it-learns). The
+  default is 3.
+- **`--skip-collected`** also leaves out the documents that the history already has.
 - **`--pairs-per-exception N`** allows [soft rules](#soft-rules), so that one changed page doesn't cost
   a site its rules. N is at least 1, and 5 is a good start.
-- **`--skip-collected`** also leaves out the documents that the history already has.
 - **`--ignore-fragments`** [sets fragments aside](#fragments), so that `/jam#comments` and `/jam` are
   duplicates. It leaves an app's routes, such as `#/jam`, in place.
-- **The report** is JSON. `rules` has each rule's count of pairs, and N of them as its `evidence`.
-  `rejected` has each parameter in the history with no rule, and a `conflict` or `too_few_pairs`.
-  `together_with` names the other parameters in which the pairs differ, so it's empty only where they
-  differ in that one alone. `removed` has each pruned address and the one that stands for it.
 
-It exits with 1 for a mistake in an input, whose line it names, with 2 for a wrong option or a file
-that can't be read as UTF-8, with 3 if output was lost, and with 141 if the list's reader went away.
-
-A million past addresses and a list of 600,000 took 40 to 55 seconds, and 1.2 GB besides Python's own.
-The time for a past address grows with the square of its number of different parameters: one with
-2,000 took 0.3 seconds, and one with 16,000 took 21.
-
-With `--pairs-per-exception`, a million past addresses took 30 to 90 seconds, and up to 0.6 GB more.
-Refused parameters are tried again after each round of new soft rules on their pages. So a contrived chain
-of 200, each with pairs only on top of the last, took nearly three minutes beside a refused `id` in every
-address.
-
-A year of hourly visits with bare timestamps, as in `/a7?1700007200`, has 8,760 parameter names. With
-either kind of rule, such histories of up to 135,000 rows took 1 to 7 seconds.
-
-With `--ignore-fragments`, a million past addresses and a list of 1,250,000 took about 50 seconds, which
-is up to 5 more than without it.
+The program exits with 1 for a mistake in an input, and names the first line that has one. It exits with 2
+for a wrong option, a file that can't be read as UTF-8, or an output that would overwrite an input. Such a
+run writes no report, and leaves its inputs as they were. It exits with 3 if output was lost, and with 141
+if the list's reader went away.
 
 ## How it learns
-A rule says that one site ignores one parameter. A *supporting pair* is two past addresses with the
-same fingerprint that differ in that parameter, and otherwise only in ones that the site also ignores.
-One document is one piece of evidence: a fingerprint gives a rule one pair at most, however many
-addresses or paths had it, and the report counts in the same way. So one much-visited page teaches
-nothing, unless you pass `--min-pairs 1`. A *conflict* is two addresses with different fingerprints that
-the rules would merge, and one is enough to reject a *firm* rule, the only kind there is by default.
+A *rule* says that one site ignores one parameter. A *site* is a scheme, a host and a port, so `http://`
+and `https://`, or a host with and without `www.`, each need their own evidence. Two addresses *merge* when
+the rules and your options make them duplicates.
+
+A rule needs `--min-pairs` supporting pairs. A *supporting pair* is two past addresses with the same
+fingerprint that differ in that parameter, and otherwise only in ones that the site also ignores. One
+document is one piece of evidence: a fingerprint gives a rule one pair at most, however many addresses or
+paths had it. So one much-visited page teaches nothing, unless you pass `--min-pairs 1`.
+
+A *conflict* is two past addresses with different fingerprints that the rules would merge. One is enough
+to reject a *firm* rule, which is the only kind there is by default.
 
 Each parameter is tried alone, then on top of the rules so far, and then together with the others that
-lack pairs. The rules are only as good as the history, so `rules` and `removed` are worth a look.
+lack pairs. That last step finds tags that only ever change together, as blog.example's do.
 
 Where either of two parameters could have a firm rule but not both, their pairs are compared on top of the
-site's other firm rules. More pairs wins, and then the first by name. Where a group or more than two
-compete, the choice is a guess.
+site's other firm rules. The one with more pairs wins, and then the first by name. Where a group or more
+than two compete, the choice is a guess.
+
+## The report
+The report is JSON. The rules are only as good as the history, so `rules` and `removed` are worth a look.
+- `rules` gives each firm rule with its count of supporting pairs, at most one for each document, and
+  `--min-pairs` of them as its `evidence`.
+- `rejected` gives each parameter in the history that has no rule. The reason is a `conflict` or
+  `too_few_pairs`.
+- `removed` gives each address that was taken off the list, and the one that it's a `duplicate_of`.
+
+A rule or a conflict also has `together_with`, which names the other parameters in which its pairs differ.
+That's empty only where they differ in that one parameter alone.
 
 ## Soft rules
 Front pages change, articles get corrected and fetches fail. With `--pairs-per-exception N`, the firm
 rules are learned as usual, and then the other parameters may get *soft* rules.
 
-    tmp/query-params history.csv list.txt --report tmp/report.json --pairs-per-exception 5
+In [this history](example/soft/history.csv), five stories ignore `session`, but the front page changed
+between two visits. That conflict rejects a firm rule, so nothing is pruned. With the option, the story's
+second address goes, and both of the front page's stay.
+
+    $ tmp/query-params example/soft/history.csv example/soft/list.txt --report tmp/report.json
+    https://news.example/story?id=6&session=c1
+    https://news.example/story?id=6&session=c2
+    https://news.example/?session=c1
+    https://news.example/?session=c2
+    query-params: adopted 0 rules, and kept 4 of 4 addresses
+    $ tmp/query-params example/soft/history.csv example/soft/list.txt --report tmp/report.json \
+        --pairs-per-exception 5
+    https://news.example/story?id=6&session=c1
+    https://news.example/?session=c1
+    https://news.example/?session=c2
+    query-params: adopted 0 rules and 1 soft rule with 1 exception, and kept 3 of 4 addresses
 
 A *page* is all the addresses that both kinds of rule together would merge, and an *exception* is a page
 with a conflict. An exception gives no supporting pairs, and counts once against each soft rule whose
@@ -80,9 +118,22 @@ In `removed`, `soft` is true where firm rules alone wouldn't merge the address w
 so those are the ones to check by hand.
 
 ## Fragments
-Links from feeds and browsers often end in `#comments`, `#top` or `#xtor=RSS-1`.
+Links from feeds and browsers often end in `#comments`, `#top` or `#xtor=RSS-1`. Such addresses stay apart
+unless you pass `--ignore-fragments`. Here it takes the second address of `/figs` off the list, and keeps
+the app's two pages.
 
-    tmp/query-params history.csv list.txt --report tmp/report.json --ignore-fragments
+    $ tmp/query-params example/history.csv example/fragments/list.txt --report tmp/report.json
+    https://blog.example/figs#comments
+    https://blog.example/figs
+    https://app.example/#/tea
+    https://app.example/#/jam
+    query-params: adopted 3 rules, and kept 4 of 4 addresses
+    $ tmp/query-params example/history.csv example/fragments/list.txt --report tmp/report.json \
+        --ignore-fragments
+    https://blog.example/figs#comments
+    https://app.example/#/tea
+    https://app.example/#/jam
+    query-params: adopted 3 rules, and kept 3 of 4 addresses
 
 The fragment is everything from the first `#`. One that begins `#/` or `#!` is a *route*, and is never set
 aside: each route, taken whole, is a page of its own, on which the rules apply as usual. Any other fragment
@@ -117,9 +168,16 @@ history never saw:
   `?s=1;id=2`, or a second address on the same line of the list.
 - **A stray quote in the history can join several rows into one,** and so hide a conflict.
 
+## Time and memory
+A million past addresses take 30 to 90 seconds and 1.2 GB besides Python's own, or up to 0.6 GB more with
+soft rules. A year of hourly visits with bare timestamps, as in `/a7?1700007200`, takes 1 to 7 seconds. Two
+things are slow. An address may have any number of parameters, but the time for a past one grows with the
+square of the different ones, so one with 16,000 took 21 seconds. And a contrived chain of 200 soft rules,
+each with pairs only on top of the last, took nearly three minutes beside a refused `id` in every address.
+
 ## What's proved
-Two addresses *merge* when the rules and your options make them duplicates. That doesn't prove that they
-give the same document. Only the exact addresses in the history are safe from a wrong merge.
+The compiler proves the statements below. None of them says that two addresses that merge give the same
+document. Only the exact addresses in the history are safe from a wrong merge.
 
 - Of the addresses that merge, the shorter list has exactly the first. It keeps your order and your
   spelling, apart from spaces around an address. `--skip-collected` also leaves out those that merge with
@@ -160,21 +218,21 @@ that breaks these gets past the checks.
   and each parameter's bounds, name and value are what the text says, as src/syntax.stet defines them.
 
 ## What's only tested
-The generated histories and lists have escapes, ports, respelled sites, anchors, routes, empty pieces,
-reordered parameters, error pages and changed pages.
-- That the search finds rules. Against a slow model, it leaves out no parameter that could be added by
+Tests check the statements below, and no proof does. Many of them run on generated histories and lists,
+which have escapes, ports, respelled sites, anchors, routes, empty pieces, reordered parameters, error
+pages and changed pages.
+- The search for firm rules agrees with a slow model. It leaves out no parameter that could be added by
   itself, and gives true reasons for its rejections. Where there are conflicts, it may miss a group.
-- That the search finds soft rules. It leaves out no parameter that could be added by itself, and finds
-  tags that always change together. It may miss another group.
-- Which of two parameters wins, where they aren't safe together or don't qualify together.
-- That a year of bare timestamps takes under 20 seconds, on feeds and pages of many shapes.
-- The report as it's saved. Its evidence, counts, exceptions, `together_with` and removals are compared
-  with generated histories, and the printed list with what its rules give.
-- That `--ignore-fragments` leaves the report's rules, rejections and exceptions as they are.
-- That a second run on the same history learns the same rules, and that the order of its rows makes no
+- The search for soft rules leaves out no parameter that could be added by itself, and finds tags that
+  always change together. It may miss another group.
+- The expected parameter wins where two aren't safe together or don't qualify together.
+- A year of bare timestamps takes under 20 seconds, on feeds and pages of many shapes.
+- The saved report's evidence, counts, exceptions, `together_with` and removals are true of the history,
+  and the printed list is what its rules give.
+- `--ignore-fragments` leaves the report's rules, rejections and exceptions as they are.
+- A second run on the same history learns the same rules. Reordering or repeating its rows makes no
   difference to the rules, the exceptions, the rejections or their evidence.
-- Which addresses are refused, and that the others pass the check on Python's parts.
-- Reading the history's CSV, in generated layouts and with generated mistakes.
-- That neither output overwrites an input or the other output, and that the report is replaced all at
-  once.
-- The messages and exit codes.
+- Invalid addresses are refused, and the others pass the check on Python's parts.
+- The history's CSV is read correctly in many layouts, and its first mistake is the one that's named.
+- Neither output overwrites an input or the other output, and the report is replaced all at once.
+- The messages and exit codes are as described, and the examples on this page print what they show.

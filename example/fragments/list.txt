@@ -1,0 +1,4 @@
+https://blog.example/figs#comments
+https://blog.example/figs
+https://app.example/#/tea
+https://app.example/#/jam
